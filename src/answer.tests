@@ -1,0 +1,32 @@
+fn count_of(spelling: Str) -> Text? { Answer.parse(spelling).map(answer => answer.count()) }
+
+fn letters_of(spelling: Str) -> List<Char>? { Answer.parse(spelling).map(answer => answer.letters) }
+
+test "a count follows the answer's spaces and hyphens" {
+  expect count_of("CAT") == "3"
+  expect count_of("RED  SETTER") == "3,6"
+  expect count_of("JACK-IN-THE-BOX") == "4-2-3-3"
+  expect count_of("READY, STEADY, GO!") == "5,6,2"
+  expect count_of("-TO – DO LIST-") == "2-2,4"
+}
+
+test "apostrophes and full stops aren't counted" {
+  expect count_of("CAT’S O'CLOCK") == "4,6"
+  expect count_of("U.S.A.") == "3"
+}
+
+test "case and Latin accents don't matter to the grid" {
+  expect letters_of("Café") == "CAFE".char_list()
+  expect letters_of("cafe\u{301}") == "CAFE".char_list()
+  expect letters_of("чай") == "ЧАЙ".char_list()
+}
+
+test "what can't go in a grid isn't an answer" {
+  expect Answer.parse(each("", " - ", "R2D2", "R&B", "CAT (anag)")) is none
+}
+
+test "any answer's count adds up to its letters" (spelling: Text) {
+  answer = Answer.parse(spelling) else return
+  sizes = answer.count().replace("-", ",").split(',').filter_map(size => size.to_int())
+  expect sizes.sum() == answer.letters.size
+}
