@@ -1,0 +1,86 @@
+// Numbers a filled grid, and names its entries as a solver would look them up.
+import ./answer { Answer }
+
+pub type Direction = across | down
+
+// A square holds a letter, or none if it's black.
+pub type Square = Char?
+
+// A run of two or more white squares.
+pub data Entry { number: Int, direction: Direction, word: Answer }
+
+// An entry's name, such as "5" or "5 down".
+pub data Name { number: Int, direction: Direction? }
+
+pub fn Name.fits(self, entry: Entry) -> Bool {
+  @number == entry.number and (@direction is none or @direction == entry.direction)
+}
+
+pub fn Name.text(self) -> Text {
+  if @direction is some(direction) { "{@number} {direction.name}" } else { "{@number}" }
+}
+
+spec fn comes_before(first: Entry, second: Entry) -> Bool {
+  first.number < second.number
+    or (first.number == second.number and first.direction == :across and second.direction == :down)
+}
+
+pub type Grid { pub readonly entries: List<Entry> }
+  claim every j in 0..@entries.size {
+    every i in 0..j { comes_before(@entries[i], @entries[j]) }
+  }
+
+fn square_at(rows: [List<Square>], row: Int, column: Int) -> Square {
+  squares = try rows.get(row)
+  squares.get(column) else none
+}
+
+// Returns the word that starts at this square, if one does.
+fn word_from(rows: [List<Square>], row: Int, column: Int, direction: Direction) -> Answer? {
+  (row_step, column_step) = if direction == :across { (0, 1) } else { (1, 0) }
+  if square_at(rows, row - row_step, column - column_step) is not none { return none }
+
+  var spelling = "", size = 0
+  while square_at(rows, row + size * row_step, column + size * column_step) is some(letter) {
+    spelling.push_char(letter)
+    size += 1
+  }
+
+  if size < 2 { return none }
+  Answer.parse(spelling) else panic("a white square holds a letter")
+}
+
+pub fn Grid.new(rows: [List<Square>]) -> Grid {
+  var entries = List<Entry>(), number = 1
+  for row, squares in rows {
+    for column in 0..squares.size {
+      size_before = entries.size
+      if word_from(rows, row, column, :across) is some(word) {
+        entries.push(Entry { number, direction: :across, word })
+      }
+
+      if word_from(rows, row, column, :down) is some(word) {
+        entries.push(Entry { number, direction: :down, word })
+      }
+
+      if entries.size > size_before { number += 1 }
+    }
+  }
+
+  Grid { entries }
+}
+
+// Returns the shortest name that can only mean this entry.
+pub fn Grid.name(self, at: Size) -> Name {
+  require at < @entries.size
+
+  claim every other in 0..@entries.size { result.fits(@entries[other]) == (other == at) }
+  claim if result.direction is not none {
+    any other in 0..@entries.size { other != at and @entries[other].number == result.number }
+  }
+
+  entry = @entries[at]
+  twin = if entry.direction == :across { at + 1 } else { at - 1 }
+  is_shared = 0 <= twin < @entries.size and @entries[twin].number == entry.number
+  Name { number: entry.number, direction: if is_shared { entry.direction } else { none } }
+}
