@@ -1,0 +1,141 @@
+// One line of a clue list, such as `5, 12 down. Dog after {3} (3,6) = RED SETTER // a note`.
+import unicode
+import ./answer { Answer }
+import ./grid { Direction, Name }
+import ./mistake { Problem }
+
+// A reference names a clue by its numbers, or else by its answer.
+pub type Reference = by_number(List<Name>) | by_answer(Answer)
+pub type Piece = words(Text) | reference(Reference)
+
+pub data Clue {
+  line: Int,
+  list: Direction?,   // This is none on the shelf.
+  label: List<Name>,  // This is empty for "?".
+  wording: List<Piece>,
+  count: Text?,
+  answer: Answer,
+  note: Text?,
+}
+
+pub fn Clue.is_blank(self) -> Bool { @wording.is_empty() }
+
+// Only a blank with no note can be dropped without losing some of the setter's work.
+pub fn Clue.is_written(self) -> Bool { not @is_blank() or @note is not none }
+
+fn parse_name(text: Str) -> Name? {
+  (digits, rest) = unicode.split_prefix_where(unicode.trim(text), c => c.is_digit())
+  number = try digits.to_int()
+  match unicode.trim(rest).lower_ascii() {
+    "" => Name { number, direction: none }
+    "a" | "ac" | "across" => Name { number, direction: :across }
+    "d" | "dn" | "down" => Name { number, direction: :down }
+    else => none
+  }
+}
+
+const name_separators = ascii_set(",/")
+
+fn parse_names(text: Str) -> List<Name>? {
+  var names = List<Name>()
+  for part in text.split_in(name_separators) { names.push(try parse_name(part)) }
+  names
+}
+
+// A label's first number goes in its list's direction, unless it says otherwise.
+fn parse_label(text: Str, list: Direction?) -> List<Name>? {
+  if unicode.trim(text) == "?" { return List<Name>() }
+  var names = try parse_names(text)
+  if names[0].direction is none { names[0].direction = list }
+  names
+}
+
+fn parse_reference(text: Str) -> Reference {
+  if parse_names(text) is some(names) { return :by_number(names) }
+  :by_answer(Answer.parse(unicode.trim(text)) else fail Problem.bad_reference(text))
+}
+
+fn parse_wording(text: Str) -> List<Piece> {
+  var pieces = List<Piece>(), rest = text
+  loop {
+    (words, opened) = rest.cut('{')
+    if words.has('}') { fail Problem.unmatched_brace }
+    if not words.is_empty() { pieces.push(:words(words)) }
+
+    marked = opened else return pieces
+    (inside, some(after)) = marked.cut('}') else fail Problem.unmatched_brace
+    pieces.push(:reference(parse_reference(inside)))
+    rest = after
+  }
+}
+
+// Brackets such as (1984) and (007) are part of the wording, which mustn't be lost.
+fn looks_like_count(text: Str) -> Bool {
+  sizes = unicode
+    .split_where(text.trim_suffix("words"), c => c is ',' | '-' | '–' | '.' | '\'' | '’' | ' ')
+    .filter(size => not size.is_empty())
+  not sizes.is_empty() and sizes.all(size => size.size <= 2 and size.parse_digits(10) is not none)
+}
+
+fn split_count(text: Str, answer: Answer) -> (Str, Str?) {
+  if text.strip_suffix(")") is some(opened) and opened.cut_last('(') is (wording, some(count)) {
+    if count == answer.count() or looks_like_count(count) { return (unicode.trim(wording), count) }
+  }
+
+  (text, none)
+}
+
+// A note can only follow the answer, so "//" may come before any "=" in a clue.
+fn split_note(text: Str) -> (Str, Str?) {
+  equals_at = text.find_or_end('=')
+  (before, note) = text[equals_at..].cut_text("//")
+  (text[..equals_at + before.size], note)
+}
+
+fn is_pointer(text: Str) -> Bool {
+  lowered = unicode.trim(text).lower_ascii()
+  lowered.strip_prefix("see ") is some(names)
+    and parse_names(names.trim_prefix("\{").trim_suffix("}")) is not none
+}
+
+// Returns none for a line such as "12. See 5", which only repeats what another line's label says.
+pub fn Clue.parse(text: Str, line: Int, list: Direction?) -> Clue? {
+  (numbers, some(rest)) = text.cut('.') else fail Problem.no_label
+  label = parse_label(numbers, list) else fail Problem.no_label
+  if is_pointer(rest) { return none }
+
+  (body, note) = split_note(rest)
+  (surface, some(padded)) = body.cut_last('=') else fail Problem.no_answer
+  spelling = unicode.trim(padded)
+  answer = Answer.parse(spelling) else fail Problem.bad_answer(spelling)
+  (wording, count) = split_count(unicode.trim(surface), answer)
+  Clue { line, list, label, wording: parse_wording(wording), count, answer, note }
+}
+
+pub fn names_text(names: [Name]) -> Text { names.map(name => name.text()).join(", ") }
+
+pub fn Reference.text(self) -> Text {
+  match self {
+    :by_number(names) => "\{{names_text(names)}}"
+    :by_answer(answer) => "\{{answer.spelling}}"
+  }
+}
+
+// Returns the clue's line. Its count always comes from its answer.
+pub fn Clue.text(self) -> Text {
+  var label = copy @label
+  if not label.is_empty() and label[0].direction == @list { label[0].direction = none }
+
+  var text = if label.is_empty() { "?. " } else { "{names_text(label)}. " }
+  for piece in @wording {
+    match piece {
+      :words(words) => text.add(words)
+      :reference(reference) => text.add(reference.text())
+    }
+  }
+
+  if not @is_blank() { text.add(" ") }
+  text.add("({@answer.count()}) = {@answer.spelling}")
+  if @note is some(note) { text.add(" //{note}") }
+  text
+}

@@ -1,0 +1,82 @@
+fn parsed(text: Str) -> Clue {
+  Clue.parse(text, 1, :across) else panic("it's only a pointer")
+}
+
+fn tidied(text: Str) -> Text { parsed(text).text() }
+
+test "a tidy line is written as it was read" {
+  line = each(
+    "1. Pet (3) = CAT",
+    "1. (3) = CAT",
+    "?. Pet (3) = cat",
+    "5, 12 down. Dog after \{3} and \{4 across, 9} (3,6) = RED SETTER",
+    "1. Down payment for \{RED SETTER} (7) = DEPOSIT",
+    "1. ...E = mc² (said Dr. E) (6) = ENERGY // a = b // c (2)",
+    "1. Either // or (6) = CHOICE",
+    "1. See 5 (3) = ELY",
+  )
+  expect tidied(line) == line
+}
+
+test "numbers can be written in several ways" {
+  expect tidied("  5A/12dn .Dog, \{ 3 Down/4ac }(3,6)=RED SETTER")
+    == "5, 12 down. Dog, \{3 down, 4 across} (3,6) = RED SETTER"
+}
+
+test "a wrong or missing count is corrected" {
+  count = each("", "(9)", "(4, 2-1)", "(9, 2 words)", "(1'2)")
+  expect tidied("1. Dog {count} = RED SETTER") == "1. Dog (3,6) = RED SETTER"
+}
+
+test "other brackets are kept as wording" {
+  brackets = each("(1984)", "(007)", "(anag)", "()", "(-)", "(words)")
+  expect tidied("1. Book {brackets} = NOVEL") == "1. Book {brackets} (5) = NOVEL"
+}
+
+test "a very long answer's count isn't added twice" {
+  line = "1. Scream (120) = {"A".repeat(120)}"
+  expect tidied(line) == line
+}
+
+test "a pointer isn't a clue" {
+  expect Clue.parse(each("12. See 5", "12. see 5 down", "12. See \{5}"), 1, :down) is none
+}
+
+test "a blank counts as written once it has a note" {
+  expect not parsed("1. (3) = CAT").is_written()
+  expect parsed("1. (3) = CAT // anagram of ACT?").is_written()
+}
+
+test "a line that can't be understood is refused" {
+  expect parsed(
+    each("Pet = CAT", "1 Dr. Who = CAT", "99999999999999999999. Pet = CAT")
+  ) fails :no_label
+  expect parsed(each("1. Pet (3)", "1. See you (3)", "1. See 5 // why")) fails :no_answer
+  expect parsed(each("1. Pet =", "1. 2+2=4")) fails :bad_answer(_)
+  expect parsed(each("1. \{5 = CAT", "1. 5} = CAT")) fails :unmatched_brace
+  expect parsed(each("1. \{} = CAT", "1. \{5 up} = CAT")) fails :bad_reference(_)
+}
+
+table Token | text: Str {
+  word      | "a"
+  space     | " "
+  digit     | "3"
+  stop      | "."
+  equals    | "="
+  slash     | "/"
+  open      | "("
+  close     | ")"
+  count     | "(3)"
+  reference | "\{3d}"
+  answer    | "= CAT"
+}
+
+test "any line that's accepted reads back with the same wording" (
+  before: List<Token>,
+  after: List<Token>,
+) {
+  line =
+    "1. {before.map(token => token.text).join("")}= CAT{after.map(token => token.text).join("")}"
+  clue = parsed(line) catch _ { return }
+  expect parsed(clue.text()) == Clue { ..clue, count: clue.answer.count() }
+}
