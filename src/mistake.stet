@@ -1,11 +1,22 @@
 // What can be wrong with a clue file. Any of these stops the command before it changes anything.
 
-pub type Problem = no_label | no_answer | bad_answer(Text) | unmatched_brace | bad_reference(Text)
+pub type Problem =
+  | no_grid
+  | bad_square(Char)
+  | uneven_row(found: Int, expected: Int)
+  | no_label
+  | no_answer
+  | bad_answer(Text)
+  | unmatched_brace
+  | bad_reference(Text)
 
 pub data Mistake { line: Int, problem: Problem }
 
 pub fn Problem.message(self) -> Text {
   match self {
+    :no_grid => "expected one \"Grid:\" and its rows, before any list of clues"
+    :bad_square(c) => "a square is a letter or #, but this row has \"{c}\""
+    :uneven_row(found, expected) => "this row is {found} wide, but the first is {expected} wide"
     :no_label => "a clue starts with its number and a full stop, as in \"5.\", or with \"?.\""
     :no_answer => "a clue ends with its answer, as in \"= RED SETTER\""
     :bad_answer(text) => "\"{text}\" isn't an answer that could go in a grid"

@@ -1,0 +1,79 @@
+// Reads a clue file: any text, then the grid, and then the lists of clues.
+import unicode
+import ./clue { Clue }
+import ./grid { Direction, Grid, Square }
+import ./mistake { Mistake, Problem }
+
+pub data Puzzle {
+  top: List<Text>,  // The lines down to the grid's last row, which are never changed.
+  line_ending: Text,
+  grid: Grid,
+  clues: List<Clue>,
+}
+
+pub table Section | heading: Str {
+  grid            | "Grid:"
+  across          | "Across:"
+  down            | "Down:"
+  shelf           | "Shelf:"
+}
+
+table direction_of(section: Section) -> Direction? {
+  :across         => :across
+  :down           => :down
+  :grid or :shelf => none
+}
+
+// Some editors begin a file with a byte-order mark.
+fn section_opened_by(line: Str) -> Section? {
+  heading = unicode.trim(line.trim_prefix("\u{feff}"))
+  Section.all.first_where(section => section.heading.equals_no_case_ascii(heading))
+}
+
+fn parse_row(line: Str, rows_above: [List<Square>]) -> List<Square> {
+  var row = List<Square>()
+  for c in unicode.nfc(line).chars {
+    if c == '#' {
+      row.push(none)
+    } else if unicode.is_letter(c) {
+      row.push(c)
+    } else if not c.is_space() {
+      fail Problem.bad_square(c)
+    }
+  }
+
+  if rows_above.first() is some(first) and first.size != row.size {
+    fail Problem.uneven_row(row.size, first.size)
+  }
+
+  row
+}
+
+pub fn Puzzle.parse(text: Str) -> Puzzle {
+  lines = text.lines()
+  var section: Section? = none, rows = List<List<Square>>(), top_size = 0, clues = List<Clue>()
+  for index, line in lines {
+    if unicode.trim(line).is_empty() { continue }
+    {
+      if section_opened_by(line) is some(opened) {
+        if (opened == :grid) != rows.is_empty() { fail Problem.no_grid }
+        section = opened
+      } else if section == :grid {
+        rows.push(parse_row(line, rows))
+        top_size = index + 1
+      } else if section is some(list) {
+        if Clue.parse(line, index + 1, direction_of(list)) is some(clue) { clues.push(clue) }
+      }
+    } catch problem {
+      fail Mistake { line: index + 1, problem }
+    }
+  }
+
+  if rows.is_empty() { fail Mistake { line: max(lines.size, 1), problem: :no_grid } }
+  Puzzle {
+    top: lines[..top_size].map(line => "{line}"),
+    line_ending: if text.contains("\r\n") { "\r\n" } else { "\n" },
+    grid: Grid.new(rows),
+    clues,
+  }
+}

@@ -1,0 +1,46 @@
+test "a file has a top, a grid and lists" {
+  puzzle = Puzzle.parse("""
+    Prize 12, by Ada
+
+    grid:
+    C A T
+    o # o
+    W A Y
+
+    DOWN:
+    1. Bully (3) = COW
+    2. See 1
+    Shelf:
+    ?. Hound = DOG
+    Across:
+    3. Road = WAY
+    """)
+  expect puzzle.top.join("|") == "Prize 12, by Ada||grid:|C A T|o # o|W A Y"
+  expect puzzle.grid.entries.size == 4
+  expect puzzle.clues.map(clue => clue.line) == [9, 12, 14]
+  expect puzzle.clues[0].list == :down and puzzle.clues[1].list is none
+}
+
+test "a row that spells a heading's word is still a row" {
+  expect Puzzle.parse("Grid:\nDOWN\nGRID").grid.entries.size == 6
+}
+
+test "a file from Windows is read" {
+  puzzle = Puzzle.parse("\u{feff}Grid:\r\nCAT\r\nAcross:\r\n1. Pet = CAT\r\n")
+  expect puzzle.line_ending == "\r\n" and puzzle.clues[0].answer.spelling == "CAT"
+}
+
+test "a mistake is reported with its line" {
+  expect Puzzle.parse(each("", "CAT", "Grid:", "Across:\nGrid:\nCAT")) fails Mistake {
+    line: 1,
+    problem: :no_grid,
+  }
+
+  expect Puzzle.parse("Grid:\nCAT\nGrid:\nDOG") fails Mistake { line: 3, problem: :no_grid }
+  expect Puzzle.parse("Grid:\nC.T") fails Mistake { line: 2, problem: :bad_square('.') }
+  expect Puzzle.parse("Grid:\nCAT\nO#") fails Mistake { line: 3, problem: :uneven_row(2, 3) }
+  expect Puzzle.parse("Grid:\nCAT\n\nAcross:\n1. Pet") fails Mistake {
+    line: 5,
+    problem: :no_answer,
+  }
+}
