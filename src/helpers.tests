@@ -1,4 +1,7 @@
 import ./grid { Grid, Square }
+import ./layout
+import ./puzzle { Puzzle }
+import ./writing
 
 // Builds a grid from rows with slashes between them.
 pub fn grid_of(picture: Str) -> Grid {
@@ -7,4 +10,16 @@ pub fn grid_of(picture: Str) -> Grid {
 
 fn square_of(c: Char) -> Square {
   if c == '#' { none } else { c }
+}
+
+// Builds a puzzle from such a picture, and lines with "; " between them that start under Across.
+pub fn puzzle_of(picture: Str, lines: Str) -> Puzzle {
+  Puzzle.parse("Grid:\n{picture.replace("/", "\n")}\nAcross:\n{lines.replace("; ", "\n")}")
+}
+
+// Returns the lists that are written for that puzzle, in the same form.
+pub fn renumbered(picture: Str, lines: Str) -> Text {
+  puzzle = puzzle_of(picture, lines)
+  written = writing.file_text(puzzle, layout.renumber(puzzle)).lines()
+  written[puzzle.top.size..].filter(line => not line.is_empty()).join("; ").trim_prefix("Across:; ")
 }

@@ -1,9 +1,5 @@
 import ./clue { names_text }
-import ./puzzle { Puzzle }
-
-fn puzzle_of(picture: Str, lines: Str) -> Puzzle {
-  Puzzle.parse("Grid:\n{picture.replace("/", "\n")}\nAcross:\n{lines.replace("; ", "\n")}")
-}
+import ./helpers { puzzle_of }
 
 // Returns where each clue goes, with "-" for one that isn't placed.
 fn places(picture: Str, lines: Str) -> Text {

@@ -4,6 +4,8 @@ import ./clue { Clue }
 import ./grid { Direction, Grid, Square }
 import ./mistake { Mistake, Problem }
 
+const byte_order_mark = "\u{feff}"
+
 pub data Puzzle {
   top: List<Text>,  // The lines down to the grid's last row, which are never changed.
   line_ending: Text,
@@ -24,9 +26,8 @@ table direction_of(section: Section) -> Direction? {
   :grid or :shelf => none
 }
 
-// Some editors begin a file with a byte-order mark.
 fn section_opened_by(line: Str) -> Section? {
-  heading = unicode.trim(line.trim_prefix("\u{feff}"))
+  heading = unicode.trim(line)
   Section.all.first_where(section => section.heading.equals_no_case_ascii(heading))
 }
 
@@ -70,8 +71,12 @@ pub fn Puzzle.parse(text: Str) -> Puzzle {
   }
 
   if rows.is_empty() { fail Mistake { line: max(lines.size, 1), problem: :no_grid } }
+
+  var top = lines[..top_size].map(line => "{line}")
+  if text.starts_with(byte_order_mark) { top[0].insert(0, byte_order_mark) }  // `lines` drops it.
+
   Puzzle {
-    top: lines[..top_size].map(line => "{line}"),
+    top,
     line_ending: if text.contains("\r\n") { "\r\n" } else { "\n" },
     grid: Grid.new(rows),
     clues,

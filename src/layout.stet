@@ -1,0 +1,39 @@
+// Gives the clues their new numbers, and every entry that's left over a blank.
+import ./clue { Clue }
+import ./grid { Grid }
+import ./placing
+import ./puzzle { Puzzle }
+import ./seating { Run, Seating }
+
+pub data Layout {
+  clues: List<Clue>,  // The puzzle's clues in their old order, and then the new blanks.
+  seating: Seating,
+}
+
+fn blank_for(grid: Grid, entry: Size) -> Clue {
+  answer = grid.entries[entry].word
+  Clue { line: 0, list: none, label: [], wording: [], count: none, answer, note: none }
+}
+
+fn relabeled(clue: Clue, grid: Grid, run: Run) -> Clue {
+  Clue {
+    ..clue,
+    list: run.first().map(entry => grid.entries[entry].direction),
+    label: run.map(entry => grid.name(entry)),
+  }
+}
+
+pub fn renumber(puzzle: Puzzle) -> Layout {
+  grid = puzzle.grid
+  var seating = placing.place(grid, puzzle.clues).seating, clues = copy puzzle.clues
+  for entry in 0..grid.entries.size {
+    if seating.owners[entry] is none {
+      seating.seat_new(entry)
+      clues.push(blank_for(grid, entry))
+    }
+  }
+
+  for at in 0..clues.size { clues[at] = relabeled(clues[at], grid, seating.runs[at]) }
+
+  Layout { clues, seating }
+}

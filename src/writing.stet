@@ -1,0 +1,49 @@
+// Writes a renumbered clue file.
+import ./grid { Direction, Grid }
+import ./layout { Layout }
+import ./puzzle { Puzzle, Section }
+
+// A clue is listed at its first entry, and its other entries point there.
+fn entry_line(grid: Grid, layout: Layout, entry: Size) -> Text {
+  owner = layout.seating.owners[entry] else panic("every entry has a clue or a blank")
+  first = layout.seating.runs[owner][0]
+  if first == entry { return layout.clues[owner].text() }
+  "{grid.entries[entry].number}. See {grid.name(first).text()}"
+}
+
+fn list_lines(grid: Grid, layout: Layout, direction: Direction) -> List<Text> {
+  var lines = List<Text>()
+  for at, entry in grid.entries {
+    if entry.direction == direction { lines.push(entry_line(grid, layout, at)) }
+  }
+
+  lines
+}
+
+fn shelf_lines(layout: Layout) -> List<Text> {
+  var lines = List<Text>()
+  for at, clue in layout.clues {
+    if clue.is_written() and not layout.seating.is_seated(at) { lines.push(clue.text()) }
+  }
+
+  lines
+}
+
+fn add_section(edit lines: List<Text>, section: Section, body: [Text]) {
+  if body.is_empty() { return }
+  lines.push("")
+  lines.push(section.heading)
+  lines.extend(body)
+}
+
+fn file_lines(puzzle: Puzzle, layout: Layout) -> List<Text> {
+  var lines = copy puzzle.top
+  add_section(edit lines, :across, list_lines(puzzle.grid, layout, :across))
+  add_section(edit lines, :down, list_lines(puzzle.grid, layout, :down))
+  add_section(edit lines, :shelf, shelf_lines(layout))
+  lines
+}
+
+pub fn file_text(puzzle: Puzzle, layout: Layout) -> Text {
+  file_lines(puzzle, layout).join(puzzle.line_ending) + puzzle.line_ending
+}
