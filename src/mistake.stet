@@ -1,6 +1,7 @@
 // What can be wrong with a clue file. Any of these stops the command before it changes anything.
 
 pub type Problem =
+  | not_utf8
   | no_grid
   | bad_square(Char)
   | uneven_row(found: Int, expected: Int)
@@ -14,6 +15,7 @@ pub data Mistake { line: Int, problem: Problem }
 
 pub fn Problem.message(self) -> Text {
   match self {
+    :not_utf8 => "this line can't be read, so save the file as UTF-8"
     :no_grid => "expected one \"Grid:\" and its rows, before any list of clues"
     :bad_square(c) => "a square is a letter or #, but this row has \"{c}\""
     :uneven_row(found, expected) => "this row is {found} wide, but the first is {expected} wide"
