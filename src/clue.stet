@@ -112,11 +112,9 @@ pub fn Clue.parse(text: Str, line: Int, list: Direction?) -> Clue? {
   Clue { line, list, label, wording: parse_wording(wording), count, answer, note }
 }
 
-pub fn names_text(names: [Name]) -> Text { names.map(name => name.text()).join(", ") }
-
 pub fn Reference.text(self) -> Text {
   match self {
-    :by_number(names) => "\{{names_text(names)}}"
+    :by_number(names) => "\{{grid.names_text(names)}}"
     :by_answer(answer) => "\{{answer.spelling}}"
   }
 }
@@ -126,7 +124,7 @@ pub fn Clue.text(self) -> Text {
   var label = copy @label
   if not label.is_empty() and label[0].direction == @list { label[0].direction = none }
 
-  var text = if label.is_empty() { "?. " } else { "{names_text(label)}. " }
+  var text = if label.is_empty() { "?. " } else { "{grid.names_text(label)}. " }
   for piece in @wording {
     match piece {
       :words(words) => text.add(words)

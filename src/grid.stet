@@ -84,3 +84,5 @@ pub fn Grid.name(self, at: Size) -> Name {
   is_shared = 0 <= twin < @entries.size and @entries[twin].number == entry.number
   Name { number: entry.number, direction: if is_shared { entry.direction } else { none } }
 }
+
+pub fn names_text(names: [Name]) -> Text { names.map(name => name.text()).join(", ") }

@@ -1,8 +1,10 @@
-// Gives the clues their new numbers, and every entry that's left over a blank.
-import ./clue { Clue }
+// Gives the clues and their references new numbers, and every entry that's left over a blank.
+import ./clue { Clue, Piece }
 import ./grid { Grid }
+import ./mistake { Mistake }
 import ./placing
 import ./puzzle { Puzzle }
+import ./references { NewNumbers, OldNumbers }
 import ./seating { Run, Seating }
 
 pub data Layout {
@@ -23,6 +25,20 @@ fn relabeled(clue: Clue, grid: Grid, run: Run) -> Clue {
   }
 }
 
+fn repointed(clue: Clue, before: OldNumbers, after: NewNumbers) -> Clue {
+  var wording = List<Piece>()
+  for piece in clue.wording {
+    wording.push(match piece {
+      :words(_) => piece
+      :reference(reference) => :reference(references.follow(reference, before, after))
+    }) catch problem {
+      fail Mistake { line: clue.line, problem }
+    }
+  }
+
+  Clue { ..clue, wording }
+}
+
 pub fn renumber(puzzle: Puzzle) -> Layout {
   grid = puzzle.grid
   var seating = placing.place(grid, puzzle.clues).seating, clues = copy puzzle.clues
@@ -35,5 +51,7 @@ pub fn renumber(puzzle: Puzzle) -> Layout {
 
   for at in 0..clues.size { clues[at] = relabeled(clues[at], grid, seating.runs[at]) }
 
-  Layout { clues, seating }
+  before = OldNumbers.new(puzzle.clues)
+  after = NewNumbers.new(clues)
+  Layout { clues: clues.map(clue => repointed(clue, before, after)), seating }
 }

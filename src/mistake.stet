@@ -1,4 +1,5 @@
 // What can be wrong with a clue file. Any of these stops the command before it changes anything.
+import ./grid { Name }
 
 pub type Problem =
   | not_utf8
@@ -10,6 +11,8 @@ pub type Problem =
   | bad_answer(Text)
   | unmatched_brace
   | bad_reference(Text)
+  | unknown_reference(List<Name>)
+  | ambiguous_reference(List<Name>)
 
 pub data Mistake { line: Int, problem: Problem }
 
@@ -24,5 +27,11 @@ pub fn Problem.message(self) -> Text {
     :bad_answer(text) => "\"{text}\" isn't an answer that could go in a grid"
     :unmatched_brace => "a reference needs both of its braces, as in \{5}"
     :bad_reference(text) => "\{{text}} isn't a reference, such as \{5}, \{5 down} or \{ANSWER}"
+    :unknown_reference(names) => {
+      "no clue is numbered \{{grid.names_text(names)}}, so write the answer between the braces"
+    }
+    :ambiguous_reference(names) => {
+      "\{{grid.names_text(names)}} fits more than one clue, so add across or down, or write the answer"
+    }
   }
 }

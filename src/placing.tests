@@ -1,11 +1,10 @@
-import ./clue { names_text }
 import ./helpers { puzzle_of }
 
 // Returns where each clue goes, with "-" for one that isn't placed.
 fn places(picture: Str, lines: Str) -> Text {
   puzzle = puzzle_of(picture, lines)
   runs = place(puzzle.grid, puzzle.clues).seating.runs
-  labels = runs.map(run => names_text(run.map(entry => puzzle.grid.name(entry))))
+  labels = runs.map(run => grid.names_text(run.map(entry => puzzle.grid.name(entry))))
   labels.map(label => if label.is_empty() { "-" } else { label }).join("; ")
 }
 

@@ -1,0 +1,81 @@
+// Follows a reference from the old numbers to its answer, and from there to the new numbers. The
+// old grid is gone, so the old numbers are only known from the clues' labels.
+import ./answer { Answer }
+import ./clue { Clue, Reference }
+import ./grid { Direction, Name }
+import ./mistake { Problem }
+
+// A number in some clue's label.
+data Mention { clue: Size, direction: Direction? }
+
+pub type OldNumbers { clues: [Clue], mentions: Map<Int, List<Mention>> }
+
+pub fn OldNumbers.new(clues: [Clue]) -> OldNumbers {
+  var mentions = Map<Int, List<Mention>>()
+  for at, clue in clues {
+    for name in clue.label {
+      mentions.get_or_insert(name.number, []).push(Mention { clue: at, direction: name.direction })
+    }
+  }
+
+  OldNumbers { clues, mentions }
+}
+
+// The 12 in a label such as "5, 12" is taken to go whichever way no other label's 12 does.
+fn OldNumbers.clues_named(self, name: Name) -> List<Size> {
+  mentions = @mentions.get(name.number) else return []
+  if name.direction is none { return mentions.map(mention => mention.clue) }
+
+  is_stated = mentions.any(mention => mention.direction == name.direction)
+  direction = if is_stated { name.direction } else { none }
+  mentions.filter(mention => mention.direction == direction).map(mention => mention.clue)
+}
+
+// Returns the position of the clue that had all these numbers. It never guesses between answers.
+pub fn OldNumbers.find(self, names: [Name]) -> Size {
+  var found = @clues_named(names[0])
+  for name in names[1..] {
+    named = @clues_named(name)
+    found.retain(clue => named.has(clue))
+  }
+
+  first = found.first() else fail Problem.unknown_reference(names)
+  if found.any(clue => @clues[clue].answer.letters != @clues[first].answer.letters) {
+    fail Problem.ambiguous_reference(names)
+  }
+
+  first
+}
+
+pub type NewNumbers { clues: [Clue], in_grid: Map<List<Char>, Size> }
+
+pub fn NewNumbers.new(clues: [Clue]) -> NewNumbers {
+  var in_grid = Map<List<Char>, Size>()
+  for at, clue in clues {
+    if not clue.label.is_empty() and not in_grid.has(clue.answer.letters) {
+      in_grid[clue.answer.letters] = at
+    }
+  }
+
+  NewNumbers { clues, in_grid }
+}
+
+// An answer that isn't in the grid has no number, so it's spelled out until it comes back.
+fn NewNumbers.of_answer(self, answer: Answer) -> Reference {
+  at = @in_grid.get(answer.letters) else return :by_answer(answer)
+  :by_number(@clues[at].label)
+}
+
+// The clue's own label comes first, in case its answer is in the grid twice.
+fn NewNumbers.of_clue(self, at: Size) -> Reference {
+  clue = @clues[at]
+  if clue.label.is_empty() { @of_answer(clue.answer) } else { :by_number(clue.label) }
+}
+
+// Each clue has to be at the same position in `before` and `after`.
+pub fn follow(reference: Reference, before: OldNumbers, after: NewNumbers) -> Reference {
+  match reference {
+    :by_number(names) => after.of_clue(before.find(names))
+    :by_answer(answer) => after.of_answer(answer)
+  }
+}

@@ -1,0 +1,70 @@
+import ./helpers { renumbered }
+import ./mistake { Mistake }
+
+const square = "CAT/O#O/WAY"
+
+// Returns what a reference becomes, in a clue that's added on the shelf.
+fn followed(picture: Str, lines: Str, reference: Str) -> Text {
+  lists = renumbered(picture, "{lines}; Shelf:; ?. \{{reference}} = ZZZ")
+  (_, marked) = lists.cut_last('{')
+  (marked else panic("the reference is gone")).cut('}').0
+}
+
+test "references follow answers that swap numbers" {
+  expect renumbered("CAT#DOG", "1. Chases \{2}, not \{1} = DOG; 2. Flees \{1}'s bark = CAT")
+    == "1. Flees \{2}'s bark (3) = CAT; 2. Chases \{1}, not \{2} (3) = DOG"
+}
+
+test "a direction is given just when the new number is ambiguous" {
+  lines = "4. a = COW; 5. b = CAT; 6. c = TOY; Down:; 6. = WAY"
+  expect followed(square, lines, "4") == "1 down"
+  expect followed(square, lines, "5") == "1 across"
+  expect followed(square, lines, "6 across") == "2"
+  expect followed(square, lines, "6d") == "3"
+}
+
+test "a number is ambiguous even if its other entry only continues an answer" {
+  expect followed(square, "4. a = CAT; 5. b = WAY COW", "4") == "1 across"
+}
+
+test "any number of a linked answer means all of it" {
+  expect followed(square, "7, 8. a = WAY COW", each("7", "8", "7, 8", "8 down")) == "3, 1 down"
+  expect followed("WAYCOW", "7, 8. a = WAY COW", "7, 8") == "1"
+}
+
+test "a label's later number goes the way that's left" {
+  lines = "7, 8. a = WAY TOY; 8. b = CAT"
+  expect followed(square, lines, each("8 down", "7, 8")) == "3, 2"
+  expect followed(square, lines, "8 across") == "1 across"
+}
+
+test "a reference to a shelved answer waits for it, whatever takes its number" {
+  shelved = renumbered("COW#DOG", "1. Pet = CAT; 2. Chases \{1} = DOG")
+  expect shelved == "1. (3) = COW; 2. Chases \{CAT} (3) = DOG; Shelf:; ?. Pet (3) = CAT"
+  expect renumbered("DOG#CAT", shelved) == "1. Chases \{2} (3) = DOG; 2. Pet (3) = CAT"
+}
+
+test "a reference to a dropped blank keeps its answer" {
+  expect followed("DOG", "1. = CAT", "1") == "CAT"
+}
+
+test "an answer in braces becomes a number, even a new blank's" {
+  expect followed(square, "", "toy") == "2"
+}
+
+test "a reference stays with its own clue when the word is in the grid twice" {
+  expect followed("CAT#CAT", "8. a = CAT; 9. b = CAT", "9") == "2"
+}
+
+test "a reference to a spare clue goes to the one that's in use" {
+  expect followed("CAT", "8. a = CAT; 9. b = CAT", "9") == "1"
+}
+
+test "a reference that can't be followed is refused, not guessed" {
+  lines = "1. a = CAT; 3. b = WAY; Down:; 1. c = COW"
+  expect followed(square, lines, "1") fails Mistake { line: 11, problem: :ambiguous_reference(_) }
+  expect followed(square, lines, each("2", "3 down", "1, 3")) fails Mistake {
+    line: 11,
+    problem: :unknown_reference(_),
+  }
+}
