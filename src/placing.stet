@@ -18,7 +18,7 @@ fn rank_of(clue: Clue) -> Rank {
 
 // All the clues of one rank try each of these before any tries the next. The label comes first so
 // that a second run moves nothing.
-type Attempt = as_labeled | one_entry | several_entries
+type Attempt = as_labeled | one_entry | several_entries | moving_others
 
 fn may_try(clue: Clue, attempt: Attempt) -> Bool {
   match attempt {
@@ -26,6 +26,7 @@ fn may_try(clue: Clue, attempt: Attempt) -> Bool {
     :one_entry => true
     // When an untouched blank's word is cut in two, the halves are new words.
     :several_entries => clue.is_written() or clue.answer.words.size > 1 or clue.label.size > 1
+    :moving_others => rank_of(clue) == :listed
   }
 }
 
@@ -45,6 +46,8 @@ type Search {
   seating: Seating,
   attempt: Attempt = :as_labeled,
   steps_left: Size = 0,
+  evicted: List<Size> = [],  // The clues that have made way, and need other entries.
+  settled: List<Size> = [],  // The clues that this attempt has seated, which can't move again.
 }
 
 // Returns where an entry that begins at `start` might end in the answer, best first: between words
@@ -75,36 +78,74 @@ fn Search.candidates(self, clue: Clue, run: Run, start: Size, end: Size) -> List
   if @attempt == :one_entry and not is_last { return [] }
 
   // Free entries with the same word are interchangeable, so only one is worth trying.
-  best = free.min_by(entry => @grid.entries[entry].direction != clue.list) else return []
-  [best]
+  var found = List<Size>()
+  if free.min_by(entry => @grid.entries[entry].direction != clue.list) is some(best) {
+    found.push(best)
+  }
+
+  if @attempt == :moving_others {
+    is_whole = start == 0 and is_last
+    found.extend(matching.filter(entry => @is_worth_taking(entry, is_whole)))
+  }
+
+  found
 }
 
-// Tries to finish a run that spells the answer up to `start`, and to seat the clue there. If it
-// can't, it leaves everything as it was.
+// Nothing is gained by taking the whole answer's entry from another clue for the same answer.
+fn Search.is_worth_taking(self, entry: Size, is_whole: Bool) -> Bool {
+  owner = @seating.owners[entry] else return false
+  not @settled.has(owner) and not (is_whole and @seating.runs[owner].size == 1)
+}
+
+// Tries to finish a run that spells the answer up to `start`, to seat the clue there, and to seat
+// every clue that's evicted. If it can't, it leaves everything as it was.
 fn Search.extend(edit self, clue: Size, edit run: Run, start: Size) -> Bool {
   answer = @clues[clue].answer
-  if start == answer.letters.size {
-    require_spelling(@grid, run, answer)
-    @seating.seat(clue, run)
-    return true
-  }
+  if start == answer.letters.size { return @settle(clue, run) }
 
   for end in possible_ends(answer, start, @longest_word) {
     for entry in @candidates(@clues[clue], run, start, end) {
       if @steps_left == 0 { return false }
       @steps_left -= 1
 
+      eviction = @evict_from(entry)
       run.push(entry)
       if @extend(clue, edit run, end) { return true }
+
       _ = run.pop()
+      if eviction is some((owner, old_run)) {
+        _ = @evicted.pop()
+        @seating.seat(owner, old_run)
+      }
     }
   }
 
   false
 }
 
-fn require_spelling(grid: Grid, run: Run, answer: Answer) {
-  require run.flat_map(entry => grid.entries[entry].word.letters) == answer.letters
+// Frees an entry, and returns the clue and the run that it was in.
+fn Search.evict_from(edit self, entry: Size) -> (Size, Run)? {
+  owner = try @seating.owners[entry]
+  old_run = copy @seating.runs[owner]
+  @seating.unseat(owner)
+  @evicted.push(owner)
+  (owner, old_run)
+}
+
+// Seats a clue and goes on to those that are evicted, or else leaves everything as it was.
+fn Search.settle(edit self, clue: Size, run: Run) -> Bool {
+  require run.flat_map(entry => @grid.entries[entry].word.letters) == @clues[clue].answer.letters
+
+  @seating.seat(clue, run)
+  next = @evicted.pop() else return true
+  @settled.push(clue)
+  var next_run = Run()
+  if @extend(next, edit next_run, 0) { return true }
+
+  _ = @settled.pop()
+  @evicted.push(next)
+  @seating.unseat(clue)
+  false
 }
 
 pub fn place(grid: Grid, clues: [Clue]) -> Placing {
@@ -131,6 +172,7 @@ pub fn place(grid: Grid, clues: [Clue]) -> Placing {
 
         search.attempt = attempt
         search.steps_left = max_steps
+        search.settled.clear()
         var run = Run()
         if not search.extend(at, edit run, 0) and search.steps_left == 0 { abandoned.add(at) }
       }

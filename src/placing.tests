@@ -61,3 +61,64 @@ test "a hopeless search ends, and says that it gave up" {
   puzzle = puzzle_of(picture, "?. a = {"A".repeat(60)}B; ?. b = AB")
   expect place(puzzle.grid, puzzle.clues).abandoned.keys() == [0]
 }
+
+test "a clue moves to other entries if that saves another from the shelf" {
+  picture = "CARPET#BAG#CAR#PETBAG#RED"
+  expect places(picture, "9. a = CARPET BAG") == "1, 2"
+  expect places(picture, "9. a = CARPET BAG; 8. b = RED CARPET; 7. c = RED BAG") == "3, 4; 5, 1; -"
+}
+
+test "a clue doesn't move for a shelved one, or to no purpose" {
+  picture = "CARPET#BAG#CAR#PETBAG#RED"
+  expect places(picture, "9. a = CARPET BAG; Shelf:; ?. b = RED CARPET") == "1, 2; -"
+  expect places(picture, "9. a = CARPET BAG; 8. b = CARPET SLIPPER") == "1, 2; -"
+}
+
+test "many clues for one word don't exhaust the search" {
+  puzzle = puzzle_of("CAT#".repeat(20), "?. a = CAT; ".repeat(21))
+  expect place(puzzle.grid, puzzle.clues).abandoned.is_empty()
+}
+
+// These are alike, so that answers can often be split in several ways.
+table Word | text: Str {
+  aa       | "AA"
+  bb       | "BB"
+  aab      | "AAB"
+  baa      | "BAA"
+  aabb     | "AABB"
+  bbaa     | "BBAA"
+  aabbaa   | "AABBAA"
+}
+
+type Words = List<Word> where 1 <= it.size <= 6
+type Phrases = List<(Word, Word?)> where it.size <= 4
+
+// The slow model, which tries every free word at every point.
+fn can_spell(answers: [Text], words: [Text]) -> Bool {
+  first = answers.first() else return true
+  if first.is_empty() { return can_spell(answers[1..], words) }
+  for at, word in words {
+    rest = first.strip_prefix(word) else continue
+    var answers_left = copy answers, words_left = copy words
+    answers_left[0] = rest
+    _ = words_left.remove(at)
+    if can_spell(answers_left, words_left) { return true }
+  }
+
+  false
+}
+
+test "a listed clue is only left out if there's no way to add it" (words: Words, phrases: Phrases) {
+  entries = words.map(word => "{word.text}")
+  answers = phrases.map(((first, second)) => "{first.text}{second?.text else ""}")
+  puzzle = puzzle_of(entries.join("#"), answers.map(answer => "1. a = {answer}").join("; "))
+  runs = place(puzzle.grid, puzzle.clues).seating.runs
+
+  var placed = List<Text>(), left_out = List<Text>()
+  for at, answer in answers {
+    if runs[at].is_empty() { left_out.push(answer) } else { placed.push(answer) }
+  }
+
+  expect can_spell(placed, entries)
+  for answer in left_out { expect not can_spell(placed + [answer], entries) }
+}

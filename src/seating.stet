@@ -34,6 +34,13 @@ pub fn Seating.seat(edit self, clue: Size, run: [Size]) {
   @runs[clue] = run
 }
 
+pub fn Seating.unseat(edit self, clue: Size) {
+  require clue < @runs.size
+
+  run = replace(edit @runs[clue], [])
+  for entry in run { @owners[entry] = none }
+}
+
 // Gives a free entry to a new clue, which comes after all the others.
 pub fn Seating.seat_new(edit self, entry: Size) {
   require entry < @owners.size and @owners[entry] is none
