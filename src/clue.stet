@@ -1,7 +1,7 @@
 // One line of a clue list, such as `5, 12 down. Dog after {3} (3,6) = RED SETTER // a note`.
 import unicode
 import ./answer { Answer }
-import ./grid { Direction, Name }
+import ./grid { Direction, Name, names_text }
 import ./mistake { Problem }
 
 // A reference names a clue by its numbers, or else by its answer.
@@ -22,6 +22,10 @@ pub fn Clue.is_blank(self) -> Bool { @wording.is_empty() }
 
 // Only a blank with no note can be dropped without losing some of the setter's work.
 pub fn Clue.is_written(self) -> Bool { not @is_blank() or @note is not none }
+
+pub fn Clue.references(self) -> List<Reference> {
+  @wording.filter_map(piece => if piece is :reference(reference) { reference } else { none })
+}
 
 fn parse_name(text: Str) -> Name? {
   (digits, rest) = unicode.split_prefix_where(unicode.trim(text), c => c.is_digit())
@@ -114,7 +118,7 @@ pub fn Clue.parse(text: Str, line: Int, list: Direction?) -> Clue? {
 
 pub fn Reference.text(self) -> Text {
   match self {
-    :by_number(names) => "\{{grid.names_text(names)}}"
+    :by_number(names) => "\{{names_text(names)}}"
     :by_answer(answer) => "\{{answer.spelling}}"
   }
 }
@@ -124,7 +128,7 @@ pub fn Clue.text(self) -> Text {
   var label = copy @label
   if not label.is_empty() and label[0].direction == @list { label[0].direction = none }
 
-  var text = if label.is_empty() { "?. " } else { "{grid.names_text(label)}. " }
+  var text = if label.is_empty() { "?. " } else { "{names_text(label)}. " }
   for piece in @wording {
     match piece {
       :words(words) => text.add(words)

@@ -10,6 +10,7 @@ import ./seating { Run, Seating }
 pub data Layout {
   clues: List<Clue>,  // The puzzle's clues in their old order, and then the new blanks.
   seating: Seating,
+  abandoned: Set<Size>,  // The clues whose search ran out of steps.
 }
 
 fn blank_for(grid: Grid, entry: Size) -> Clue {
@@ -41,7 +42,8 @@ fn repointed(clue: Clue, before: OldNumbers, after: NewNumbers) -> Clue {
 
 pub fn renumber(puzzle: Puzzle) -> Layout {
   grid = puzzle.grid
-  var seating = placing.place(grid, puzzle.clues).seating, clues = copy puzzle.clues
+  placed = placing.place(grid, puzzle.clues)
+  var seating = copy placed.seating, clues = copy puzzle.clues
   for entry in 0..grid.entries.size {
     if seating.owners[entry] is none {
       seating.seat_new(entry)
@@ -53,5 +55,9 @@ pub fn renumber(puzzle: Puzzle) -> Layout {
 
   before = OldNumbers.new(puzzle.clues)
   after = NewNumbers.new(clues)
-  Layout { clues: clues.map(clue => repointed(clue, before, after)), seating }
+  Layout {
+    clues: clues.map(clue => repointed(clue, before, after)),
+    seating,
+    abandoned: placed.abandoned,
+  }
 }

@@ -4,6 +4,7 @@ import io
 import ./layout
 import ./mistake { Mistake }
 import ./puzzle { Puzzle }
+import ./report
 import ./writing
 
 // Renumbers the clues in a crossword's file to match its grid.
@@ -14,9 +15,15 @@ data Options {
 
 Options is cli.Cli { file as "FILE", dry_run as "-n --dry-run" }
 
-fn renumbered(contents: [u8]) -> Text {
+data Outcome { text: Text, report: Text }
+
+fn renumbered(contents: [u8]) -> Outcome {
   puzzle = Puzzle.parse(decode(contents))
-  writing.file_text(puzzle, layout.renumber(puzzle))
+  new_layout = layout.renumber(puzzle)
+  Outcome {
+    text: writing.file_text(puzzle, new_layout),
+    report: report.describe(puzzle, new_layout),
+  }
 }
 
 fn decode(contents: [u8]) -> Str {
@@ -25,8 +32,23 @@ fn decode(contents: [u8]) -> Str {
   fail Mistake { line: 1 + (good_lines else panic("some line isn't UTF-8")), problem: :not_utf8 }
 }
 
-fn update_file(path: Path) {
-  io.update(path, contents => renumbered(contents else fail io.error(path, :missing)).into_bytes())
+// Returns the report.
+fn update_file(path: Path) -> Text {
+  var message = ""
+  io.update(path, contents => {
+    outcome = renumbered(contents else fail io.error(path, :missing))
+    message = outcome.report
+    copy outcome.text.bytes
+  })
+
+  message
+}
+
+// Returns the report.
+fn print_file(path: Path) -> Text {
+  outcome = renumbered(io.read(path))
+  io.write_stdout(outcome.text)
+  outcome.report
 }
 
 fn run(options: Options) {
@@ -34,7 +56,7 @@ fn run(options: Options) {
   claim never uses files except [files.read, update_file]
 
   path = options.file.path()
-  if options.dry_run { io.write_stdout(renumbered(io.read(path))) } else { update_file(path) }
+  io.print_error(if options.dry_run { print_file(path) } else { update_file(path) })
 }
 
 fn main() -> u8 {

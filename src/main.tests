@@ -5,6 +5,12 @@ import server/scenarios {
 
 const stale = "Grid:\nCAT#DOG\n\nAcross:\n1. Hound (4) = DOG\n"
 const fresh = "Grid:\nCAT#DOG\n\nAcross:\n1. (3) = CAT\n2. Hound (3) = DOG\n"
+const remarks = """
+  2 across (DOG): count changed from (4) to (3)
+  1 across (CAT): needs a clue
+  1 clue renumbered, 0 references corrected
+
+  """
 
 fn with_tool(scene: fn()) {
   scenarios.run(main, autostart: false, files: [("in", stale)], scene)
@@ -12,14 +18,14 @@ fn with_tool(scene: fn()) {
 
 test "the file is updated in place" with scenarios {
   with_tool(() => {
-    expect run_command("in") == CommandResult {}
+    expect run_command("in") == CommandResult { stderr: remarks }
     expect read_file("in") == fresh
   })
 }
 
 test "a dry run prints the new file and leaves the old one" with scenarios {
   with_tool(() => {
-    expect run_command("-n in") == CommandResult { stdout: fresh }
+    expect run_command("-n in") == CommandResult { stdout: fresh, stderr: remarks }
     expect read_file("in") == stale
   })
 }

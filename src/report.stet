@@ -1,0 +1,84 @@
+// Tells the setter what has changed, and what she has left to do.
+import ./clue { Clue, Reference }
+import ./grid { names_text }
+import ./layout { Layout }
+import ./puzzle { Puzzle }
+import ./references { OldNumbers }
+
+// Returns a title such as "5 down (CAT)", or just the answer if it's on the shelf.
+fn title(clue: Clue) -> Text {
+  if clue.label.is_empty() { return clue.answer.spelling }
+  var label = copy clue.label
+  label[0].direction = clue.list
+  "{names_text(label)} ({clue.answer.spelling})"
+}
+
+fn changes(before: Clue, after: Clue) -> List<Text> {
+  var remarks = List<Text>()
+  if before.list is not none and after.list is none and after.is_written() {
+    remarks.push("shelved")
+  }
+
+  if before.list is none and after.list is not none { remarks.push("back from the shelf") }
+  if after.label.size > 1 and after.label.size != before.label.size {
+    remarks.push("now spread over {after.label.size} entries")
+  }
+
+  if after.is_written() and before.count is some(count) and count != after.answer.count() {
+    remarks.push("count changed from ({count}) to ({after.answer.count()})")
+  }
+
+  remarks
+}
+
+// The setter may have meant only that entry's word, in which case her clue no longer works.
+fn widened_references(clue: Clue, clues: [Clue], numbers: OldNumbers) -> List<Text> {
+  var remarks = List<Text>()
+  for reference in clue.references() {
+    :by_number(names) = reference else continue
+    target = clues[numbers.find(names) catch _ { panic("every reference has been followed") }]
+    if not names.any(name => name.number == target.label[0].number) {
+      remarks.push(
+        "{reference.text()} was part of {target.answer.spelling}, and now means all of it"
+      )
+    }
+  }
+
+  remarks
+}
+
+fn work_left(clue: Clue) -> List<Text> {
+  if clue.list is none { return [] }
+  if clue.is_blank() { return ["needs a clue"] }
+  clue.references()
+    .filter(reference => reference is :by_answer(_))
+    .map(reference => "refers to {reference.text()}, which isn't an answer in the grid")
+}
+
+// Returns a line for each remark, and then a summary.
+pub fn describe(puzzle: Puzzle, layout: Layout) -> Text {
+  numbers = OldNumbers.new(puzzle.clues)
+  var report = "", moved = 0, corrected = 0
+  for at, after in layout.clues {
+    var remarks = List<Text>()
+    if puzzle.clues.get(at) is some(before) {
+      remarks += changes(before, after) + widened_references(before, puzzle.clues, numbers)
+      if after.list is not none and title(before) != title(after) { moved += 1 }
+
+      new_references = after.references()
+      for index, reference in before.references() {
+        if reference != new_references[index] { corrected += 1 }
+      }
+    }
+
+    if after.list is none and layout.abandoned.has(at) {
+      remarks.push("gave up looking, so give this clue its new numbers by hand")
+    }
+
+    for remark in remarks + work_left(after) { report.add("{title(after)}: {remark}\n") }
+  }
+
+  report
+    + "{moved.with_noun("clue", "clues")} renumbered, "
+    + "{corrected.with_noun("reference", "references")} corrected"
+}

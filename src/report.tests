@@ -1,0 +1,39 @@
+import ./helpers { puzzle_of }
+import ./layout { renumber }
+
+fn reported(picture: Str, lines: Str) -> Text {
+  puzzle = puzzle_of(picture, lines)
+  describe(puzzle, renumber(puzzle))
+}
+
+test "a file that's up to date gets only the summary" {
+  expect reported(
+    "RED#SETTER#DOG",
+    "1, 2. a (3,6) = RED SETTER; 3. \{1, 2} (3) = DOG; Shelf:; ?. \{COW} = CAT",
+  ) == "0 clues renumbered, 0 references corrected"
+}
+
+test "moves to and from the shelf are reported, with the references that they break" {
+  expect reported("DOG#COW", "1. Pet = CAT; 2. Chases \{1} = DOG; 3. = HEN; Shelf:; ?. Bully = COW")
+    == """
+      CAT: shelved
+      1 across (DOG): refers to \{CAT}, which isn't an answer in the grid
+      2 across (COW): back from the shelf
+      2 clues renumbered, 1 reference corrected
+      """
+}
+
+test "a newly linked answer is pointed out, since it may be a coincidence" {
+  expect reported("CAR#PET", "1. Rug = CARPET")
+    .starts_with("1 across, 2 (CARPET): now spread over 2 entries\n")
+}
+
+test "a reference to the end of a linked answer is pointed out" {
+  expect reported("RED#SETTER#ME", "1, 2. a = RED SETTER; 3. The \{2} = ME")
+    .starts_with("3 across (ME): \{2} was part of RED SETTER, and now means all of it\n")
+}
+
+test "a search that gave up isn't passed off as a missing word" {
+  picture = [2, 3, 4, 5, 6, 7, 8, 9, 10, 11].map(size => "A".repeat(size)).join("#")
+  expect reported(picture, "?. a = {"A".repeat(60)}B").contains("AB: gave up looking")
+}
