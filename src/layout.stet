@@ -13,6 +13,18 @@ pub data Layout {
   abandoned: Set<Size>,  // The clues whose search ran out of steps.
 }
 
+spec fn is_same_piece(before: Piece, after: Piece) -> Bool {
+  if before is :reference(_) { after is :reference(_) } else { after == before }
+}
+
+// Only the numbers differ.
+pub spec fn is_same_clue(before: Clue, after: Clue) -> Bool {
+  after.answer == before.answer
+    and after.note == before.note
+    and after.wording.size == before.wording.size
+    and every at in 0..before.wording.size { is_same_piece(before.wording[at], after.wording[at]) }
+}
+
 fn blank_for(grid: Grid, entry: Size) -> Clue {
   answer = grid.entries[entry].word
   Clue { line: 0, list: none, label: [], wording: [], count: none, answer, note: none }
@@ -27,6 +39,8 @@ fn relabeled(clue: Clue, grid: Grid, run: Run) -> Clue {
 }
 
 fn repointed(clue: Clue, before: OldNumbers, after: NewNumbers) -> Clue {
+  claim if succeeds { is_same_clue(clue, result) }
+
   var wording = List<Piece>()
   for piece in clue.wording {
     wording.push(match piece {
@@ -41,6 +55,17 @@ fn repointed(clue: Clue, before: OldNumbers, after: NewNumbers) -> Clue {
 }
 
 pub fn renumber(puzzle: Puzzle) -> Layout {
+  // Every entry has an owner, and Seating's own claims say that it can't have two.
+  claim if succeeds {
+    result.seating.owners.size == puzzle.grid.entries.size
+      and result.seating.runs.size == result.clues.size
+      and every owner in result.seating.owners { owner is not none }
+  }
+  claim if succeeds {
+    result.clues.size >= puzzle.clues.size
+      and every at in 0..puzzle.clues.size { is_same_clue(puzzle.clues[at], result.clues[at]) }
+  }
+
   grid = puzzle.grid
   placed = placing.place(grid, puzzle.clues)
   var seating = copy placed.seating, clues = copy puzzle.clues

@@ -149,6 +149,8 @@ fn Search.settle(edit self, clue: Size, run: Run) -> Bool {
 }
 
 pub fn place(grid: Grid, clues: [Clue]) -> Placing {
+  claim result.seating.owners.size == grid.entries.size and result.seating.runs.size == clues.size
+
   var search = Search {
     grid,
     clues,

@@ -48,6 +48,19 @@ pub fn OldNumbers.find(self, names: [Name]) -> Size {
 }
 
 pub type NewNumbers { clues: [Clue], in_grid: Map<List<Char>, Size> }
+  claim every letters, at in @in_grid {
+    at < @clues.size and @clues[at].answer.letters == letters and not @clues[at].label.is_empty()
+  }
+
+// The reference either spells out these letters, or is the label of a clue that has them.
+spec fn points_to(reference: Reference, letters: [Char], clues: [Clue]) -> Bool {
+  match reference {
+    :by_answer(answer) => answer.letters == letters
+    :by_number(names) => {
+      names.size > 0 and any clue in clues { clue.label == names and clue.answer.letters == letters }
+    }
+  }
+}
 
 pub fn NewNumbers.new(clues: [Clue]) -> NewNumbers {
   var in_grid = Map<List<Char>, Size>()
@@ -62,12 +75,18 @@ pub fn NewNumbers.new(clues: [Clue]) -> NewNumbers {
 
 // An answer that isn't in the grid has no number, so it's spelled out until it comes back.
 fn NewNumbers.of_answer(self, answer: Answer) -> Reference {
+  claim points_to(result, answer.letters, @clues)
+
   at = @in_grid.get(answer.letters) else return :by_answer(answer)
   :by_number(@clues[at].label)
 }
 
 // The clue's own label comes first, in case its answer is in the grid twice.
 fn NewNumbers.of_clue(self, at: Size) -> Reference {
+  require at < @clues.size
+
+  claim points_to(result, @clues[at].answer.letters, @clues)
+
   clue = @clues[at]
   if clue.label.is_empty() { @of_answer(clue.answer) } else { :by_number(clue.label) }
 }

@@ -12,6 +12,10 @@ fn entry_line(grid: Grid, layout: Layout, entry: Size) -> Text {
 }
 
 fn list_lines(grid: Grid, layout: Layout, direction: Direction) -> List<Text> {
+  claim every at, entry in grid.entries {
+    if entry.direction == direction { result.has(entry_line(grid, layout, at)) }
+  }
+
   var lines = List<Text>()
   for at, entry in grid.entries {
     if entry.direction == direction { lines.push(entry_line(grid, layout, at)) }
@@ -21,6 +25,10 @@ fn list_lines(grid: Grid, layout: Layout, direction: Direction) -> List<Text> {
 }
 
 fn shelf_lines(layout: Layout) -> List<Text> {
+  claim every at, clue in layout.clues {
+    if clue.is_written() and not layout.seating.is_seated(at) { result.has(clue.text()) }
+  }
+
   var lines = List<Text>()
   for at, clue in layout.clues {
     if clue.is_written() and not layout.seating.is_seated(at) { lines.push(clue.text()) }
@@ -30,6 +38,8 @@ fn shelf_lines(layout: Layout) -> List<Text> {
 }
 
 fn add_section(edit lines: List<Text>, section: Section, body: [Text]) {
+  claim every line in old lines + body { lines.has(line) }
+
   if body.is_empty() { return }
   lines.push("")
   lines.push(section.heading)
@@ -37,10 +47,23 @@ fn add_section(edit lines: List<Text>, section: Section, body: [Text]) {
 }
 
 fn file_lines(puzzle: Puzzle, layout: Layout) -> List<Text> {
+  require layout.seating.owners.size == puzzle.grid.entries.size
+  require layout.seating.runs.size == layout.clues.size
+
+  // Every written clue has a line, in a list or on the shelf.
+  claim every clue in layout.clues { if clue.is_written() { result.has(clue.text()) } }
+
   var lines = copy puzzle.top
   add_section(edit lines, :across, list_lines(puzzle.grid, layout, :across))
   add_section(edit lines, :down, list_lines(puzzle.grid, layout, :down))
   add_section(edit lines, :shelf, shelf_lines(layout))
+
+  // A clue that's in the grid is on its first entry's line.
+  prove every at, clue in layout.clues {
+    if layout.seating.is_seated(at) {
+      entry_line(puzzle.grid, layout, layout.seating.runs[at][0]) == clue.text()
+    }
+  }
   lines
 }
 
