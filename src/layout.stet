@@ -61,6 +61,7 @@ pub fn renumber(puzzle: Puzzle) -> Layout {
       and result.seating.runs.size == result.clues.size
       and every owner in result.seating.owners { owner is not none }
   }
+
   claim if succeeds {
     result.clues.size >= puzzle.clues.size
       and every at in 0..puzzle.clues.size { is_same_clue(puzzle.clues[at], result.clues[at]) }

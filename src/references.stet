@@ -57,7 +57,8 @@ spec fn points_to(reference: Reference, letters: [Char], clues: [Clue]) -> Bool 
   match reference {
     :by_answer(answer) => answer.letters == letters
     :by_number(names) => {
-      names.size > 0 and any clue in clues { clue.label == names and clue.answer.letters == letters }
+      names.size > 0
+        and any clue in clues { clue.label == names and clue.answer.letters == letters }
     }
   }
 }

@@ -51,7 +51,9 @@ fn file_lines(puzzle: Puzzle, layout: Layout) -> List<Text> {
   require layout.seating.runs.size == layout.clues.size
 
   // Every written clue has a line, in a list or on the shelf.
-  claim every clue in layout.clues { if clue.is_written() { result.has(clue.text()) } }
+  claim every clue in layout.clues {
+    if clue.is_written() { result.has(clue.text()) }
+  }
 
   var lines = copy puzzle.top
   add_section(edit lines, :across, list_lines(puzzle.grid, layout, :across))
@@ -64,6 +66,7 @@ fn file_lines(puzzle: Puzzle, layout: Layout) -> List<Text> {
       entry_line(puzzle.grid, layout, layout.seating.runs[at][0]) == clue.text()
     }
   }
+
   lines
 }
 
