@@ -1,0 +1,47 @@
+#!/bin/sh
+# Renumbers a grid of 201 by 201 squares, with thousands of clues that all have references.
+set -eu
+
+# Prints a lattice of random letters. With 1, it has an extra black square near the top.
+grid() {
+  awk -v changed="$1" 'BEGIN {
+    print "Grid:"
+    seed = 1
+    for (row = 0; row < 201; row++) {
+      line = ""
+      for (column = 0; column < 201; column++) {
+        seed = (seed * 16807) % 2147483647
+        black = (row % 2 && column % 2) || (row % 2 == 0 && (row + column) % 10 == 7) ||
+          (column % 2 == 0 && (row + column) % 12 == 5) || (changed && row == 0 && column == 3)
+        line = line (black ? "#" : sprintf("%c", 65 + seed % 26))
+      }
+      print line
+    }
+  }'
+}
+
+grid 0 > clues
+"$PROGRAM" clues 2> report
+
+# Writes a clue in each blank, which refers to its own answer.
+sed -n '/^Across:/,$p' clues | sed -E 's/^([0-9]+)\. (.*) = (.*)$/\1. Clue {\3} \2 = \3/' > lists
+written=$(grep -c Clue lists)
+test "$written" -gt 3000
+{ grid 0; cat lists; } > clues
+"$PROGRAM" clues 2> report
+cp clues original
+
+{ grid 1; sed -n '/^Across:/,$p' original; } > clues
+"$PROGRAM" clues 2> report
+test "$(grep -c Clue clues)" = "$written"
+if cmp -s clues original; then exit 1; fi
+
+# Each reference still has its own clue's number.
+awk '/^[0-9].*Clue/ { if ($1 + 0 != substr($0, index($0, "{") + 1) + 0) exit 1 }' clues
+
+"$PROGRAM" --dry-run clues 2> report | cmp - clues
+
+# Putting the square back restores the file.
+{ grid 0; echo; sed -n '/^Across:/,$p' clues; } > restored
+"$PROGRAM" restored 2> report
+cmp restored original
