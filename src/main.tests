@@ -67,3 +67,57 @@ test "whatever fails, the file is the old one or the new one" with scenarios {
 test "two runs at once act as if one ran after the other" with scenarios {
   with_tool(() => check_concurrent(each("in", "-n in"), each("in", "-n in")))
 }
+
+const pets_top = """
+  Pets, by Ada
+
+  Grid:
+  SETTER
+  A#O##E
+  CAT##D
+
+
+  """
+
+const pets_before = """
+  Across:
+  1. Pet chased by \{2} (4) = CAT
+  3. Little one, unlike \{1 down} (3) = TOT // too easy?
+
+  Down:
+  1. Big beast (8) = ELEPHANT
+  2. Embarrassed compiler's dog (9) = RED SETTER
+
+  """
+
+const pets_after = """
+  Across:
+  1. See 3
+  4. Pet chased by \{3, 1 across} (3) = CAT
+
+  Down:
+  1. (3) = SAC
+  2. Little one, unlike \{ELEPHANT} (3) = TOT // too easy?
+  3, 1 across. Embarrassed compiler's dog (3,6) = RED SETTER
+
+  Shelf:
+  ?. Big beast (8) = ELEPHANT
+
+  """
+
+test "the README's example" with scenarios {
+  with_tool(() => {
+    write_file("pets.txt", pets_top + pets_before)
+    expect run_command("pets.txt").exit_code == 0
+    expect read_file("pets.txt") == pets_top + pets_after
+  })
+}
+
+test "a damaged file is refused, or else settles after one run" (position: u16, new_byte: u8?) {
+  var input = (pets_top + each(pets_before, pets_after)).into_bytes()
+  index = Int(position) % input.size
+  if new_byte is some(byte) { input[index] = byte } else { input.truncate(index) }
+
+  once = renumbered(input) catch _ { return }
+  expect renumbered(once.text).text == once.text
+}
