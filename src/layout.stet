@@ -18,7 +18,7 @@ spec fn is_same_piece(before: Piece, after: Piece) -> Bool {
 }
 
 // Only the numbers differ.
-pub spec fn is_same_clue(before: Clue, after: Clue) -> Bool {
+spec fn is_same_clue(before: Clue, after: Clue) -> Bool {
   after.answer == before.answer
     and after.note == before.note
     and after.wording.size == before.wording.size

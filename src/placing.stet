@@ -101,6 +101,8 @@ fn Search.is_worth_taking(self, entry: Size, is_whole: Bool) -> Bool {
 // every clue that's evicted. If it can't, it leaves everything as it was.
 fn Search.extend(edit self, clue: Size, edit run: Run, start: Size) -> Bool {
   answer = @clues[clue].answer
+
+  // allow(slow-guard): checking the spelling costs one pass over an answer.
   if start == answer.letters.size { return @settle(clue, run) }
 
   for end in possible_ends(answer, start, @longest_word) {

@@ -50,9 +50,9 @@ fn file_lines(puzzle: Puzzle, layout: Layout) -> List<Text> {
   require layout.seating.owners.size == puzzle.grid.entries.size
   require layout.seating.runs.size == layout.clues.size
 
-  // Every written clue has a line, in a list or on the shelf.
+  // Every clue with wording or a note has a line, in a list or on the shelf.
   claim every clue in layout.clues {
-    if clue.is_written() { result.has(clue.text()) }
+    if clue.wording.size > 0 or clue.note is not none { result.has(clue.text()) }
   }
 
   var lines = copy puzzle.top
