@@ -1,11 +1,8 @@
-// Changes squares in generated puzzles, and reads each new file as a solver would. Nothing here
-// calls the program's own numbering or parsing to judge the result.
+// Changes squares in generated puzzles, and has a separate reader check each new file.
 import ./layout
 import ./puzzle { Puzzle }
+import ./solver { Light, Page, count_for, letters_in, look_up, spelled, width }
 import ./writing
-
-const width = 5
-const height = 4
 
 // With only two letters, words are often repeated and can often be split.
 table Cell | letter: Str {
@@ -15,30 +12,9 @@ table Cell | letter: Str {
 }
 
 type Cells = [Cell; 20]
-data Light { number: Int, way: Text, word: Text }
 
-fn word_at(cells: Cells, at: Int, step: Int, room: Int) -> Text {
-  var word = ""
-  for n in 0..room { word.add(cells[at + n * step].letter) }
-  word.cut('#').0
-}
-
-fn lights_of(cells: Cells) -> List<Light> {
-  var lights = List<Light>()
-  for at in 0..width * height {
-    number = (lights.last()?.number else 0) + 1
-    across = word_at(cells, at, 1, width - at % width)
-    down = word_at(cells, at, width, height - at / width)
-    if across.size > 1 and (at % width == 0 or cells[at - 1] == :black) {
-      lights.push(Light { number, way: "across", word: across })
-    }
-
-    if down.size > 1 and (at < width or cells[at - width] == :black) {
-      lights.push(Light { number, way: "down", word: down })
-    }
-  }
-
-  lights
+fn lights_in(cells: Cells) -> List<Light> {
+  solver.lights_of(cells.map(cell => cell.letter).join(""))
 }
 
 // Clue n's wording is "c<n>" and a reference to the clue after it. Returns the lines and answers.
@@ -71,63 +47,52 @@ fn run_on(cells: Cells, lists: Str) -> Text {
   text.strip_prefix(top) else panic("the grid has changed")
 }
 
-// Each name has to fit exactly one light.
-fn look_up(names: Str, lights: [Light]) -> List<Light> {
-  names.split_text(", ").map(name => {
-    fitting =
-      lights.filter(light => name == "{light.number}" or name == "{light.number} {light.way}")
-    [light] = fitting else panic("{name} fits {fitting.size} lights")
-    light
-  })
+// Every light has one line, in order, and belongs to one clue or blank, whose answer it spells.
+fn expect_lights_covered(page: Page, lights: [Light]) {
+  expect page.order == lights.sorted_by(light => light.way)
+
+  owned = page.lines.flat_map(line => line.run)
+  expect owned.sorted_by(light => (light.number, light.way)) == lights
+  for line in page.lines {
+    expect line.count == count_for(line.answer)
+    if not line.run.is_empty() { expect spelled(line.run) == letters_in(line.answer) }
+  }
 }
 
-fn spelled(lights: [Light]) -> Text { lights.map(light => light.word).join("") }
+// A "See" line leads straight to the line of the clue that has its light.
+fn expect_pointers_lead_home(page: Page) {
+  for pointer in page.pointers {
+    owner = page.lines.first_where(line => line.run.has(pointer.from)) else panic("no owner")
+    expect pointer.to == owner.run[..1]
+  }
+}
 
 fn between(text: Str, open: Str, close: Str) -> Text {
   (text.cut_text(open).1 else panic("no {open} in {text}")).cut_text(close).0
 }
 
-fn expect_rules(lists: Str, lights: [Light], answers: [Text]) {
-  var way = "", listed = List<Light>(), owned = List<Light>(), kept = List<Int>()
-  for line in lists.lines() {
-    if line.is_empty() { continue }
-    if line.strip_suffix(":") is some(heading) {
-      way = heading.lower_ascii()
-      continue
-    }
+fn expect_clues_kept(page: Page, lights: [Light], answers: [Text]) {
+  var kept = List<Int>()
+  for line in page.lines {
+    if line.wording.is_empty() { continue }
 
-    (label, some(rest)) = line.cut_text(". ") else panic("no label in {line}")
-    (first, later) = label.cut(',')
-    run = if way == "shelf" {
-      []
-    } else {
-      look_up("{first} {way}{later.map(names => ",{names}") else ""}", lights)
-    }
-
-    listed.extend(run.first_items(1))
-    if rest.strip_prefix("See ") is some(head) {
-      expect look_up(head, lights) != run
-      continue
-    }
-
-    answer = between(rest, " = ", "\n")
-    owned.extend(run)
-    expect between(rest, "(", ")") == answer.words().map(word => "{word.size}").join(",")
-    if way != "shelf" { expect spelled(run) == answer.replace(" ", "") }
-    if not rest.starts_with("c") { continue }
-
-    n = between(rest, "c", " ").to_int() else panic("no clue in {line}")
+    n = between(line.wording, "c", " ").to_int() else panic("no clue in {line.wording}")
     kept.push(n)
-    expect answer == answers[n]
+    expect line.answer == answers[n]
 
-    reference = between(rest, "\{", "}")
+    reference = between(line.wording, "\{", "}")
     target = if reference[0].is_digit() { spelled(look_up(reference, lights)) } else { reference }
-    expect target.replace(" ", "") == answers[(n + 1) % answers.size].replace(" ", "")
+    expect letters_in(target) == letters_in(answers[(n + 1) % answers.size])
   }
 
-  expect listed == lights.sorted_by(light => light.way)
-  expect owned.sorted_by(light => (light.number, light.way)) == lights
   expect kept.sorted() == List.filled_by(answers.size, n => Int(n))
+}
+
+fn expect_rules(lists: Str, lights: [Light], answers: [Text]) {
+  page = solver.read_page(lists, lights)
+  expect_lights_covered(page, lights)
+  expect_pointers_lead_home(page)
+  expect_clues_kept(page, lights, answers)
 }
 
 test "the rules hold through two changes of grid, and back again" (
@@ -135,22 +100,22 @@ test "the rules hold through two changes of grid, and back again" (
   links: [Bool; 8],
   changes: [[(u8, Cell); 3]; 2],
 ) {
-  (lines, answers) = clues_for(lights_of(original), links)
+  (lines, answers) = clues_for(lights_in(original), links)
   var cells = original, lists = lines
   for change in changes {
     for (at, cell) in change { cells[at % 20] = cell }
     lists = run_on(cells, lists)
-    expect_rules(lists, lights_of(cells), answers)
+    expect_rules(lists, lights_in(cells), answers)
     expect run_on(cells, lists) == lists
   }
 
-  expect_rules(run_on(original, lists), lights_of(original), answers)
+  expect_rules(run_on(original, lists), lights_in(original), answers)
 }
 
 test "with the same grid, no clue is shelved and no blank is added" (
   cells: Cells,
   links: [Bool; 8],
 ) {
-  lists = run_on(cells, clues_for(lights_of(cells), links).0)
+  lists = run_on(cells, clues_for(lights_in(cells), links).0)
   expect not lists.contains("Shelf:") and not lists.contains(". (")
 }
