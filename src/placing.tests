@@ -1,4 +1,5 @@
 import ./helpers { puzzle_of }
+import ./solver { can_spell }
 
 // Returns where each clue goes, with "-" for one that isn't placed.
 fn places(picture: Str, lines: Str) -> Text {
@@ -92,21 +93,6 @@ table Word | text: Str {
 
 type Words = List<Word> where 1 <= it.size <= 6
 type Phrases = List<(Word, Word?)> where it.size <= 4
-
-// The slow model, which tries every free word at every point.
-fn can_spell(answers: [Text], words: [Text]) -> Bool {
-  first = answers.first() else return true
-  if first.is_empty() { return can_spell(answers[1..], words) }
-  for at, word in words {
-    rest = first.strip_prefix(word) else continue
-    var answers_left = copy answers, words_left = copy words
-    answers_left[0] = rest
-    _ = words_left.remove(at)
-    if can_spell(answers_left, words_left) { return true }
-  }
-
-  false
-}
 
 test "a listed clue is only left out if there's no way to add it" (words: Words, phrases: Phrases) {
   entries = words.map(word => "{word.text}")

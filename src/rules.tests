@@ -1,7 +1,9 @@
 // Changes squares in generated puzzles, and has a separate reader check each new file.
 import ./layout
 import ./puzzle { Puzzle }
-import ./solver { Light, Page, count_for, letters_in, look_up, spelled, width }
+import ./solver {
+  Light, Page, can_spell, count_for, height, letters_in, lights_of, look_up, spelled, width,
+}
 import ./writing
 
 // With only two letters, words are often repeated and can often be split.
@@ -13,8 +15,17 @@ table Cell | letter: Str {
 
 type Cells = [Cell; 20]
 
-fn lights_in(cells: Cells) -> List<Light> {
-  solver.lights_of(cells.map(cell => cell.letter).join(""))
+fn squares_of(cells: Cells) -> Text { cells.map(cell => cell.letter).join("") }
+
+// No letter is used twice, so each answer can only be in one place.
+fn distinct_squares(blacks: [u8]) -> Text {
+  List
+    .filled_by(20, at => if blacks.any(black => black % 20 == at) {
+      "#"
+    } else {
+      "{Char(u8(65 + at))}"
+    })
+    .join("")
 }
 
 // Clue n's wording is "c<n>" and a reference to the clue after it. Returns the lines and answers.
@@ -39,8 +50,8 @@ fn clues_for(lights: [Light], links: [Bool; 8]) -> (Text, List<Text>) {
 }
 
 // Returns the new lists.
-fn run_on(cells: Cells, lists: Str) -> Text {
-  rows = cells.chunks(width).map(row => row.map(cell => cell.letter).join(""))
+fn run_on(squares: Str, lists: Str) -> Text {
+  rows = List.filled_by(height, row => squares[row * width..(row + 1) * width])
   top = "Grid:\n{rows.join("\n")}\n"
   puzzle = Puzzle.parse(top + lists)
   text = writing.file_text(puzzle, layout.renumber(puzzle))
@@ -64,6 +75,14 @@ fn expect_pointers_lead_home(page: Page) {
   for pointer in page.pointers {
     owner = page.lines.first_where(line => line.run.has(pointer.from)) else panic("no owner")
     expect pointer.to == owner.run[..1]
+  }
+}
+
+// A clue only waits on the shelf if the lights that have no clue can't spell its answer.
+fn expect_shelf_needed(page: Page) {
+  free = page.lines.filter(line => line.wording.is_empty()).flat_map(line => line.run)
+  for line in page.lines.filter(line => line.run.is_empty()) {
+    expect not can_spell([letters_in(line.answer)], free.map(light => light.word))
   }
 }
 
@@ -92,6 +111,7 @@ fn expect_rules(lists: Str, lights: [Light], answers: [Text]) {
   page = solver.read_page(lists, lights)
   expect_lights_covered(page, lights)
   expect_pointers_lead_home(page)
+  expect_shelf_needed(page)
   expect_clues_kept(page, lights, answers)
 }
 
@@ -100,22 +120,41 @@ test "the rules hold through two changes of grid, and back again" (
   links: [Bool; 8],
   changes: [[(u8, Cell); 3]; 2],
 ) {
-  (lines, answers) = clues_for(lights_in(original), links)
+  first_squares = squares_of(original)
+  (lines, answers) = clues_for(lights_of(first_squares), links)
   var cells = original, lists = lines
   for change in changes {
     for (at, cell) in change { cells[at % 20] = cell }
-    lists = run_on(cells, lists)
-    expect_rules(lists, lights_in(cells), answers)
-    expect run_on(cells, lists) == lists
+    squares = squares_of(cells)
+    lists = run_on(squares, lists)
+    expect_rules(lists, lights_of(squares), answers)
+    expect run_on(squares, lists) == lists
   }
 
-  expect_rules(run_on(original, lists), lights_in(original), answers)
+  expect_rules(run_on(first_squares, lists), lights_of(first_squares), answers)
 }
 
 test "with the same grid, no clue is shelved and no blank is added" (
   cells: Cells,
   links: [Bool; 8],
 ) {
-  lists = run_on(cells, clues_for(lights_in(cells), links).0)
+  squares = squares_of(cells)
+  lists = run_on(squares, clues_for(lights_of(squares), links).0)
   expect not lists.contains("Shelf:") and not lists.contains(". (")
+}
+
+test "putting the black squares back restores the file, if no answer has a rival" (
+  blacks: [u8; 5],
+  links: [Bool; 8],
+  moves: [(u8, u8); 3],
+) {
+  original = distinct_squares(blacks)
+  tidy = run_on(original, clues_for(lights_of(original), links).0)
+  var moved = blacks, lists = copy tidy
+  for (which, to) in moves {
+    moved[which % 5] = to
+    lists = run_on(distinct_squares(moved), lists)
+  }
+
+  expect run_on(original, lists) == tidy
 }

@@ -116,3 +116,18 @@ pub fn spelled(lights: [Light]) -> Text { lights.map(light => light.word).join("
 pub fn letters_in(answer: Str) -> Text { answer.replace(" ", "") }
 
 pub fn count_for(answer: Str) -> Text { answer.words().map(word => "{word.size}").join(",") }
+
+// Says whether the words can be shared out among the answers. It tries each word at every point.
+pub fn can_spell(answers: [Text], words: [Text]) -> Bool {
+  first = answers.first() else return true
+  if first.is_empty() { return can_spell(answers[1..], words) }
+  for at, word in words {
+    rest = first.strip_prefix(word) else continue
+    var answers_left = copy answers, words_left = copy words
+    answers_left[0] = rest
+    _ = words_left.remove(at)
+    if can_spell(answers_left, words_left) { return true }
+  }
+
+  false
+}
