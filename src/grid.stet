@@ -12,6 +12,8 @@ pub data Entry { number: Int, direction: Direction, word: Answer }
 // An entry's name, such as "5" or "5 down".
 pub data Name { number: Int, direction: Direction? }
 
+pub fn Entry.full_name(self) -> Name { Name { number: @number, direction: @direction } }
+
 pub fn Name.fits(self, entry: Entry) -> Bool {
   @number == entry.number and (@direction is none or @direction == entry.direction)
 }

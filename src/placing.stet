@@ -1,7 +1,7 @@
 // Finds each clue's answer in the grid, and decides between clues that want the same entry.
 import ./answer { Answer }
 import ./clue { Clue }
-import ./grid { Grid }
+import ./grid { Grid, Name }
 import ./seating { Run, Seating }
 
 // Clues choose their entries in this order.
@@ -43,6 +43,7 @@ type Search {
   clues: [Clue],
   entries_by_word: Map<List<Char>, List<Size>>,
   longest_word: Size,
+  label_names: Set<Name>,
   seating: Seating,
   attempt: Attempt = :as_labeled,
   steps_left: Size = 0,
@@ -72,7 +73,10 @@ fn Search.candidates(self, clue: Clue, run: Run, start: Size, end: Size) -> List
 
   if @attempt == :as_labeled {
     if is_last != (run.size + 1 == clue.label.size) { return [] }
-    return free.filter(entry => clue.label[run.size].fits(@grid.entries[entry]))
+
+    // The 12 in "5, 12" may fit two entries, and means the one that no other label names.
+    fitting = free.filter(entry => clue.label[run.size].fits(@grid.entries[entry]))
+    return fitting.sorted_by(entry => @label_names.has(@grid.entries[entry].full_name()))
   }
 
   if @attempt == :one_entry and not is_last { return [] }
@@ -158,6 +162,7 @@ pub fn place(grid: Grid, clues: [Clue]) -> Placing {
     clues,
     entries_by_word: Map(),
     longest_word: 0,
+    label_names: Set.of(clues.flat_map(clue => clue.label)),
     seating: Seating.new(grid.entries.size, clues.size),
   }
 

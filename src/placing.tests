@@ -39,6 +39,13 @@ test "a clue that still fits its numbers stays there" {
   expect places("RED#SETTER", each("1. a = RED SETTER", "1, 2, 3. a = RED SETTER")) == "1, 2"
 }
 
+test "a label's later number leaves alone the entry that another label names" {
+  expect places(
+    "CAT/A#O/T#Y",
+    each("2 down, 1. a = TOY CAT; 1. b = CAT", "2d, 1. a = TOY CAT; 1. = CAT"),
+  ) == "2, 1 down; 1 across"
+}
+
 test "a word that's in the grid twice keeps its direction" {
   expect places("CAT/A##/T##", "Down:; 9. a = CAT") == "1 down"
 }
