@@ -1,8 +1,10 @@
 // Changes squares in generated puzzles, and has a separate reader check each new file.
 import ./layout
 import ./puzzle { Puzzle }
+import ./setter { Draft, Habit, Setter }
 import ./solver {
-  Light, Page, can_spell, count_for, height, letters_in, lights_of, look_up, spelled, width,
+  Light, Line, Page, can_spell, count_for, height, letters_in, lights_of, look_up, spelled,
+  split_references, width,
 }
 import ./writing
 
@@ -14,6 +16,7 @@ table Cell | letter: Str {
 }
 
 type Cells = [Cell; 20]
+type Habits = [Habit; 8]
 
 fn squares_of(cells: Cells) -> Text { cells.map(cell => cell.letter).join("") }
 
@@ -26,27 +29,6 @@ fn distinct_squares(blacks: [u8]) -> Text {
       "{Char(u8(65 + at))}"
     })
     .join("")
-}
-
-// Clue n's wording is "c<n>" and a reference to the clue after it. Returns the lines and answers.
-fn clues_for(lights: [Light], links: [Bool; 8]) -> (Text, List<Text>) {
-  var groups = List<List<Light>>()
-  for at, light in lights {
-    if at > 0 and links[at % 8] {
-      groups[groups.size - 1].push(light)
-    } else {
-      groups.push([light])
-    }
-  }
-
-  answers = groups.map(group => group.map(light => light.word).join(" "))
-  labels = groups.map(group => group.map(light => "{light.number} {light.way}").join(", "))
-  var lines = "Across:\n"
-  for n, label in labels {
-    lines.add("{label}. c{n} \{{labels[(n + 1) % labels.size]}} (99) = {answers[n]}\n")
-  }
-
-  (lines, answers)
 }
 
 // Returns the new lists.
@@ -81,80 +63,104 @@ fn expect_pointers_lead_home(page: Page) {
 // A clue only waits on the shelf if the lights that have no clue can't spell its answer.
 fn expect_shelf_needed(page: Page) {
   free = page.lines.filter(line => line.wording.is_empty()).flat_map(line => line.run)
-  for line in page.lines.filter(line => line.run.is_empty()) {
+  for line in page.lines.filter(line => line.run.is_empty() and not line.wording.is_empty()) {
     expect not can_spell([letters_in(line.answer)], free.map(light => light.word))
   }
 }
 
-fn between(text: Str, open: Str, close: Str) -> Text {
-  (text.cut_text(open).1 else panic("no {open} in {text}")).cut_text(close).0
-}
-
-fn expect_clues_kept(page: Page, lights: [Light], answers: [Text]) {
-  var kept = List<Int>()
-  for line in page.lines {
-    if line.wording.is_empty() { continue }
-
-    n = between(line.wording, "c", " ").to_int() else panic("no clue in {line.wording}")
-    kept.push(n)
-    expect line.answer == answers[n]
-
-    reference = between(line.wording, "\{", "}")
-    target = if reference[0].is_digit() { spelled(look_up(reference, lights)) } else { reference }
-    expect letters_in(target) == letters_in(answers[(n + 1) % answers.size])
+// A reference is the whole label of a line with the answer, and is only spelled out if there's
+// none.
+fn expect_reference(reference: Str, answer: Str, page: Page, lights: [Light]) {
+  runs = page.lines
+    .filter(line => not line.run.is_empty() and letters_in(line.answer) == letters_in(answer))
+    .map(line => line.run)
+  if runs.is_empty() {
+    expect letters_in(reference) == letters_in(answer)
+  } else {
+    expect runs.has(look_up(reference, lights))
   }
-
-  expect kept.sorted() == List.filled_by(answers.size, n => Int(n))
 }
 
-fn expect_rules(lists: Str, lights: [Light], answers: [Text]) {
-  page = solver.read_page(lists, lights)
+fn line_for(draft: Draft, page: Page) -> Line {
+  found = page.lines.filter(line => {
+    split_references(line.wording).0 == draft.wording and line.note == draft.note
+  })
+
+  [line] = found else panic("{found.size} lines for {draft}")
+  line
+}
+
+fn expect_clues_kept(page: Page, lights: [Light], drafts: [Draft]) {
+  written = drafts.filter(draft => draft.is_written())
+  expect page.lines.count(line => line.is_written()) == written.size
+  for draft in written {
+    line = line_for(draft, page)
+    expect line.answer == draft.answer
+    for at, reference in split_references(line.wording).1 {
+      expect_reference(reference, draft.targets[at], page, lights)
+    }
+  }
+}
+
+// Runs the program, checks every rule, and returns the new lists.
+fn checked_run(squares: Str, lists: Str, drafts: [Draft]) -> Text {
+  new_lists = run_on(squares, lists)
+  lights = lights_of(squares)
+  page = solver.read_page(new_lists, lights)
   expect_lights_covered(page, lights)
   expect_pointers_lead_home(page)
   expect_shelf_needed(page)
-  expect_clues_kept(page, lights, answers)
+  expect_clues_kept(page, lights, drafts)
+  expect run_on(squares, new_lists) == new_lists
+  new_lists
 }
 
 test "the rules hold through two changes of grid, and back again" (
   original: Cells,
-  links: [Bool; 8],
+  habits: Habits,
   changes: [[(u8, Cell); 3]; 2],
 ) {
-  first_squares = squares_of(original)
-  (lines, answers) = clues_for(lights_of(first_squares), links)
-  var cells = original, lists = lines
+  author = Setter(lights_of(squares_of(original)), habits)
+  var cells = original, lists = author.lists()
   for change in changes {
     for (at, cell) in change { cells[at % 20] = cell }
-    squares = squares_of(cells)
-    lists = run_on(squares, lists)
-    expect_rules(lists, lights_of(squares), answers)
-    expect run_on(squares, lists) == lists
+    lists = checked_run(squares_of(cells), lists, author.drafts())
   }
 
-  expect_rules(run_on(first_squares, lists), lights_of(first_squares), answers)
+  _ = checked_run(squares_of(original), lists, author.drafts())
 }
 
-test "with the same grid, no clue is shelved and no blank is added" (
-  cells: Cells,
-  links: [Bool; 8],
-) {
+test "with the same grid, nothing moves and no blank is added" (cells: Cells, habits: Habits) {
   squares = squares_of(cells)
-  lists = run_on(squares, clues_for(lights_of(squares), links).0)
-  expect not lists.contains("Shelf:") and not lists.contains(". (")
+  lights = lights_of(squares)
+  author = Setter(lights, habits)
+  drafts = author.drafts()
+  page = solver.read_page(checked_run(squares, author.lists(), drafts), lights)
+  expect page.lines.size == drafts.size
+  for draft in drafts {
+    expect page.lines.any(line => line.run == draft.run and line.answer == draft.answer)
+  }
+
+  for draft in drafts.filter(draft => draft.is_written()) {
+    expect line_for(draft, page).run == draft.run
+  }
 }
 
 test "putting the black squares back restores the file, if no answer has a rival" (
   blacks: [u8; 5],
-  links: [Bool; 8],
+  habits: Habits,
   moves: [(u8, u8); 3],
 ) {
-  original = distinct_squares(blacks)
-  tidy = run_on(original, clues_for(lights_of(original), links).0)
+  author = Setter(
+    lights_of(distinct_squares(blacks)),
+    habits.map(habit => Habit { ..habit, has_wording: true }),
+  )
+  tidy = checked_run(distinct_squares(blacks), author.lists(), author.drafts())
   var moved = blacks, lists = copy tidy
   for (which, to) in moves {
     moved[which % 5] = to
-    lists = run_on(distinct_squares(moved), lists)
+    lists = checked_run(distinct_squares(moved), lists, author.drafts())
   }
 
-  expect run_on(original, lists) == tidy
+  expect run_on(distinct_squares(blacks), lists) == tidy
 }

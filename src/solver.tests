@@ -15,6 +15,8 @@ pub data Line {
   note: Text?,
 }
 
+pub fn Line.is_written(self) -> Bool { not @wording.is_empty() or @note is not none }
+
 // A line such as "12. See 5".
 pub data Pointer { from: Light, to: List<Light> }
 
@@ -113,9 +115,18 @@ pub fn read_page(lists: Str, lights: [Light]) -> Page {
 
 pub fn spelled(lights: [Light]) -> Text { lights.map(light => light.word).join("") }
 
-pub fn letters_in(answer: Str) -> Text { answer.replace(" ", "") }
+pub fn letters_in(answer: Str) -> Text { answer.replace(" ", "").replace("-", "").upper_ascii() }
 
-pub fn count_for(answer: Str) -> Text { answer.words().map(word => "{word.size}").join(",") }
+pub fn count_for(answer: Str) -> Text {
+  answer.words().map(word => word.split('-').map(part => "{part.size}").join("-")).join(",")
+}
+
+// Returns the wording with its braces emptied, and what was in them.
+pub fn split_references(wording: Str) -> (Text, List<Text>) {
+  parts = wording.replace("}", "\{").split('{').map(part => "{part}")
+  pairs = parts.chunks(2).list()
+  (pairs.map(pair => pair[0]).join("\{}"), pairs.filter_map(pair => pair.get(1)))
+}
 
 // Says whether the words can be shared out among the answers. It tries each word at every point.
 pub fn can_spell(answers: [Text], words: [Text]) -> Bool {

@@ -1,0 +1,158 @@
+// Writes the lists for a grid in the many ways that a setter might, and remembers what she meant.
+import ./solver { Light }
+
+// A name is only left bare where a solver could still tell which light it is.
+table Style | across: Str | down: Str {
+  bare      | " across"   | " down"
+  short     | "a"         | "d"
+  long      | " Across"   | " dn"
+}
+
+table Joint | text: Str {
+  space     | " "
+  hyphen    | "-"
+  unbroken  | ""
+}
+
+// What a reference gives: its clue's whole label, any one light of it, or its answer.
+type Form = label | light(u8) | answer
+data Citation { target: u8, form: Form, style: Style }
+
+// What she does with one light. The last four only matter if it's the first of its answer.
+pub data Habit {
+  link: (u8, u8)?,  // The earlier answer that it's part of, and its place there.
+  style: Style,
+  joint_before: Joint,
+  joint_inside: Joint,
+  citations: [Citation?; 2],
+  has_wording: Bool,
+  has_note: Bool,
+  has_count: Bool,
+}
+
+// A clue or a blank, as she meant it.
+pub data Draft {
+  run: List<Light>,
+  answer: Text,
+  wording: Text,        // Each reference is left as a pair of empty braces.
+  targets: List<Text>,  // The answers that those refer to.
+  note: Text?,
+}
+
+pub fn Draft.is_written(self) -> Bool { not @wording.is_empty() or @note is not none }
+
+pub type Setter { lights: List<Light>, habits: List<Habit>, runs: List<List<Light>> }
+
+pub fn Setter.new(lights: [Light], habits: [Habit]) -> Setter {
+  var runs = List<List<Light>>()
+  for at, light in lights {
+    if habits[at % habits.size].link is some((which, place)) and not runs.is_empty() {
+      edit run = runs[Int(which) % runs.size]
+      run.insert(Int(place) % (run.size + 1), light)
+    } else {
+      runs.push([light])
+    }
+  }
+
+  Setter { lights, habits, runs }
+}
+
+fn Setter.habit(self, light: Light) -> Habit {
+  @habits[(@lights.find(light) else panic("it's in the grid")) % @habits.size]
+}
+
+fn name_of(light: Light, style: Style, may_be_bare: Bool) -> Text {
+  if style == :bare and may_be_bare { return "{light.number}" }
+  "{light.number}{if light.way == "across" { style.across } else { style.down }}"
+}
+
+// A later light needs no direction if its number's other light starts a line of its own.
+fn Setter.label(self, run: [Light]) -> Text {
+  names = run.map(light => {
+    is_clear =
+      not light.shares_number(@lights) or @runs.any(other => other[0].number == light.number)
+    name_of(light, @habit(light).style, is_clear)
+  })
+
+  names.join(", ")
+}
+
+fn Setter.answer(self, run: [Light]) -> Text {
+  var answer = ""
+  for light in run {
+    habit = @habit(light)
+    if not answer.is_empty() { answer.add(habit.joint_before.text) }
+    answer.add("{light.word[..1]}{habit.joint_inside.text}{light.word[1..]}")
+  }
+
+  answer
+}
+
+fn Setter.cited_run(self, citation: Citation) -> List<Light> {
+  @runs[Int(citation.target) % @runs.size]
+}
+
+fn Setter.reference(self, citation: Citation) -> Text {
+  run = @cited_run(citation)
+  named = match citation.form {
+    :label => run[..]
+    :light(place) => run[Int(place) % run.size..][..1]
+    :answer => return @answer(run).lower_ascii()
+  }
+
+  named.map(light => name_of(light, citation.style, not light.shares_number(@lights))).join("/")
+}
+
+fn Setter.citations(self, run: [Light]) -> List<Citation> {
+  habit = @habit(run[0])
+  if habit.has_wording { habit.citations.filter_map(citation => citation) } else { [] }
+}
+
+// Each wording and note is different, and has numbers and marks that mustn't be touched.
+fn Setter.draft(self, run: [Light]) -> Draft {
+  habit = @habit(run[0])
+  citations = @citations(run)
+  title = "{run[0].number} {run[0].way}"
+  Draft {
+    run,
+    answer: @answer(run),
+    wording: if habit.has_wording {
+      "Was {title}{", (or \{})".repeat(citations.size)}"
+    } else {
+      ""
+    },
+    targets: citations.map(citation => @answer(@cited_run(citation))),
+    note: if habit.has_note { " was \{{title}} (9) = X // Y" } else { none },
+  }
+}
+
+pub fn Setter.drafts(self) -> List<Draft> { @runs.map(run => @draft(run)) }
+
+fn Setter.line(self, run: [Light]) -> Text {
+  draft = @draft(run)
+  references = @citations(run).map(citation => @reference(citation))
+  var line = "{@label(run)}. "
+  for at, words in draft.wording.split_text("\{}").list() {
+    line.add(words)
+    if references.get(at) is some(reference) { line.add("\{{reference}}") }
+  }
+
+  if @habit(run[0]).has_count { line.add(" (99)") }
+  line.add(" = {draft.answer}")
+  if draft.note is some(note) { line.add(" //{note}") }
+  line
+}
+
+pub fn Setter.lists(self) -> Text {
+  var lists = ""
+  for way in ["across", "down"] {
+    lists.add("{way}:\n")
+    for light in @lights.filter(light => light.way == way) {
+      run = @runs.first_where(run => run.has(light)) else panic("every light is in a run")
+      lists.add(if light == run[0] { @line(run) } else { "{light.number}. See {run[0].number}" })
+      lists.add("\n")
+    }
+  }
+
+  lists
+}
