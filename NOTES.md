@@ -17,14 +17,15 @@
 ## Other rules
 - An entry is two or more white squares in a row. A grid needn't be square or symmetrical.
 - Answers match the grid whatever their case, Latin accents and punctuation. Apostrophes and full stops aren't counted, and an answer can't hold digits.
-- When clues want the same entry, listed clues choose first, then shelved ones, then blanks. Among each of those, a clue that still fits its numbers stays, then whole entries are taken, and then answers are spread. Ties go by the order in the file.
+- When clues want the same entry, listed clues choose first, then shelved ones, then blanks with notes (listed before shelved), then other blanks. Among each of those, a clue that still fits its numbers stays, then whole entries are taken, and then answers are spread. Ties go by the order in the file.
 - A listed clue is only shelved if it can't be added however the other listed clues are split. Nothing moves to make room for a shelved clue.
-- A shelved clue comes back whenever its answer's entries have no written clue, even if it was shelved by hand.
+- A shelved clue comes back whenever its answer's entries have only blanks, even if it was shelved by hand. So does a shelved blank with a note, if those blanks have none.
 - An answer can be split inside a word, as CARPET is over CAR and PET, though a split between words is tried first. The report points out each new split.
 - A blank whose answer has gone is dropped, unless it has a note. A blank is only spread over entries if it has a note, several words or several numbers.
 - Each search for one answer stops after 10,000 steps, which only a huge or very repetitive grid reaches. The clue is then shelved, and the report says that the search gave up.
 - The last brackets before the answer are its count if they hold only numbers of one or two digits, with or without "words", or if they're already the right count. Others, such as (1984), are wording.
 - A reference to a linked answer is written with all its numbers. One that named only a later entry is pointed out in the report.
+- The 12 in a label such as `5, 12` goes whichever way no other label's 12 does. The list that `12. See 5` is in isn't looked at.
 - A reference whose number is on no clue's line, or fits two different answers, is a mistake in the file. So is a brace that isn't part of a reference.
 - A line such as `12. See 5`, with no answer, isn't a written clue. Those lines are dropped and made afresh.
 - Blank lines and spacing around a clue's parts are tidied, and an empty list's heading is left out. CR LF line endings and a byte-order mark are kept.

@@ -4,15 +4,18 @@ import ./clue { Clue }
 import ./grid { Grid, Name }
 import ./seating { Run, Seating }
 
-// Clues choose their entries in this order.
-type Rank = listed | shelved | listed_blank | shelved_blank
+// Clues choose their entries in this order. A note is the setter's work, so a blank that has one
+// comes before those that don't.
+type Rank = listed | shelved | listed_note | shelved_note | listed_blank | shelved_blank
 
 fn rank_of(clue: Clue) -> Rank {
-  match (clue.is_blank(), clue.list) {
-    (false, some(_)) => :listed
-    (false, none) => :shelved
-    (true, some(_)) => :listed_blank
-    (true, none) => :shelved_blank
+  match (clue.is_blank(), clue.note, clue.list) {
+    (false, _, some(_)) => :listed
+    (false, _, none) => :shelved
+    (true, some(_), some(_)) => :listed_note
+    (true, some(_), none) => :shelved_note
+    (true, none, some(_)) => :listed_blank
+    (true, none, none) => :shelved_blank
   }
 }
 

@@ -59,6 +59,13 @@ test "a listed clue beats a shelved one, which beats a blank" {
   expect places("CAT", "1. = CAT; Shelf:; ?. a = CAT") == "-; 1"
 }
 
+test "a blank with a note beats one with none, even from the shelf" {
+  expect places("RED#SETTER", "1. = RED; Shelf:; ?. = RED SETTER // dog?") == "-; 1, 2"
+  expect places("CAT", "1. = CAT; ?. = CAT // whip?") == "-; 1"
+  expect places("CAT", "Shelf:; ?. = CAT // a; ?. = CAT; Across:; 9. = CAT // b") == "-; -; 1"
+  expect places("CAT", "1. = CAT // a; Shelf:; ?. b = CAT") == "-; 1"
+}
+
 test "a blank is only spread if the setter has touched it" {
   expect places("CAR#PET", "1. = CARPET") == "-"
   expect places("CAR#PET", each("1. = CAR PET", "8, 9. = CARPET", "1. = CARPET // a")) == "1, 2"

@@ -60,11 +60,16 @@ fn expect_pointers_lead_home(page: Page) {
   }
 }
 
-// A clue only waits on the shelf if the lights that have no clue can't spell its answer.
+// A line only waits on the shelf if its answer isn't free. A clue may take the lights of any blank,
+// and a blank with a note may take those of a blank with none.
 fn expect_shelf_needed(page: Page) {
-  free = page.lines.filter(line => line.wording.is_empty()).flat_map(line => line.run)
-  for line in page.lines.filter(line => line.run.is_empty() and not line.wording.is_empty()) {
-    expect not can_spell([letters_in(line.answer)], free.map(light => light.word))
+  for shelved in page.lines.filter(line => line.run.is_empty()) {
+    free = page.lines
+      .filter(line => line.wording.is_empty())
+      .filter(blank => blank.note is none or not shelved.wording.is_empty())
+      .flat_map(blank => blank.run)
+    expect shelved.is_written()
+    expect not can_spell([letters_in(shelved.answer)], free.map(light => light.word))
   }
 }
 
@@ -151,9 +156,10 @@ test "putting the black squares back restores the file, if no answer has a rival
   habits: Habits,
   moves: [(u8, u8); 3],
 ) {
+  // A blank is dropped when its word goes, unless it has a note.
   author = Setter(
     lights_of(distinct_squares(blacks)),
-    habits.map(habit => Habit { ..habit, has_wording: true }),
+    habits.map(habit => Habit { ..habit, has_note: habit.has_note or not habit.has_wording }),
   )
   tidy = checked_run(distinct_squares(blacks), author.lists(), author.drafts())
   var moved = blacks, lists = copy tidy
