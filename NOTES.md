@@ -28,4 +28,5 @@
 - The 12 in a label such as `5, 12` goes whichever way no other label's 12 does. The list that `12. See 5` is in isn't looked at.
 - A reference whose number is on no clue's line, or fits two different answers, is a mistake in the file. So is a brace that isn't part of a reference.
 - A line such as `12. See 5`, with no answer, isn't a written clue. Those lines are dropped and made afresh.
-- Blank lines and spacing around a clue's parts are tidied, and an empty list's heading is left out. CR LF line endings and a byte-order mark are kept.
+- Blank lines and spacing around a clue's parts are tidied, and an empty list's heading is left out. The lists' lines end as the file's first line does, with LF or CR LF, and a byte-order mark is kept.
+- A note starts at the first `//` after the line's first `=`, so wording can't have a `//` after an `=`.

@@ -108,7 +108,7 @@ pub fn Clue.parse(text: Str, line: Int, list: Direction?) -> Clue? {
   label = parse_label(numbers, list) else fail Problem.no_label
   if is_pointer(rest) { return none }
 
-  (body, note) = split_note(rest)
+  (body, note) = split_note(rest.trim_end())
   (surface, some(padded)) = body.cut_last('=') else fail Problem.no_answer
   spelling = unicode.trim(padded)
   answer = Answer.parse(spelling) else fail Problem.bad_answer(spelling)

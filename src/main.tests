@@ -121,3 +121,21 @@ test "a damaged file is refused, or else settles after one run" (position: u16, 
   once = renumbered(input) catch _ { return }
   expect renumbered(once.text).text == once.text
 }
+
+test "a stray CR doesn't change the top, or unsettle the file" {
+  (top, once) = ("Prize\nGrid:\nCAT\n", "\nAcross:\n1. Pet (3) = CAT // a\n")
+  expect renumbered("{top}Across:\n1. Pet = CAT // a{each("\r", "\r\n")}").text == top + once
+}
+
+table Ending | text: Str {
+  lf         | "\n"
+  cr_lf      | "\r\n"
+  cr_cr_lf   | "\r\r\n"
+}
+
+test "however its lines end, the top is kept and the file settles" (ends: [Ending; 5]) {
+  top = "Prize{ends[0].text}Grid:{ends[1].text}CAT"
+  lists = each("", "{ends[2].text}Across:{ends[3].text}1. Pet = CAT // a")
+  once = renumbered(top + lists + ends[4].text.trim_suffix(each("", "\n"))).text
+  expect once.starts_with(top) and renumbered(once).text == once
+}

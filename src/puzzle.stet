@@ -4,10 +4,8 @@ import ./clue { Clue }
 import ./grid { Direction, Grid, Square }
 import ./mistake { Mistake, Problem }
 
-const byte_order_mark = "\u{feff}"
-
 pub data Puzzle {
-  top: List<Text>,  // The lines down to the grid's last row, which are never changed.
+  top: Text,  // The lines down to the grid's last row, which are never changed.
   line_ending: Text,
   grid: Grid,
   clues: List<Clue>,
@@ -72,13 +70,11 @@ pub fn Puzzle.parse(text: Str) -> Puzzle {
 
   if rows.is_empty() { fail Mistake { line: max(lines.size, 1), problem: :no_grid } }
 
-  var top = lines[..top_size].map(line => "{line}")
-  if text.starts_with(byte_order_mark) { top[0].insert(0, byte_order_mark) }  // `lines` drops it.
+  line_ending = if text.cut('\n').0.ends_with("\r") { "\r\n" } else { "\n" }
 
-  Puzzle {
-    top,
-    line_ending: if text.contains("\r\n") { "\r\n" } else { "\n" },
-    grid: Grid.new(rows),
-    clues,
-  }
+  // The top is cut from the text, since `lines` drops each CR and a byte-order mark.
+  raw_lines = text.split('\n').list()
+  top = raw_lines[..top_size].join("\n")
+    + if top_size < raw_lines.size { "\n" } else { line_ending }
+  Puzzle { top, line_ending, grid: Grid.new(rows), clues }
 }

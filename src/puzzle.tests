@@ -15,7 +15,7 @@ test "a file has a top, a grid and lists" {
     Across:
     3. Road = WAY
     """)
-  expect puzzle.top.join("|") == "Prize 12, by Ada||grid:|C A T|o # o|W A Y"
+  expect puzzle.top == "Prize 12, by Ada\n\ngrid:\nC A T\no # o\nW A Y\n"
   expect puzzle.grid.entries.size == 4
   expect puzzle.clues.map(clue => clue.line) == [9, 12, 14]
   expect puzzle.clues[0].list == :down and puzzle.clues[1].list is none

@@ -46,6 +46,7 @@ fn add_section(edit lines: List<Text>, section: Section, body: [Text]) {
   lines.extend(body)
 }
 
+// Returns the lines that come after the grid.
 fn file_lines(puzzle: Puzzle, layout: Layout) -> List<Text> {
   require layout.seating.owners.size == puzzle.grid.entries.size
   require layout.seating.runs.size == layout.clues.size
@@ -55,7 +56,7 @@ fn file_lines(puzzle: Puzzle, layout: Layout) -> List<Text> {
     if clue.wording.size > 0 or clue.note is not none { result.has(clue.text()) }
   }
 
-  var lines = copy puzzle.top
+  var lines = List<Text>()
   add_section(edit lines, :across, list_lines(puzzle.grid, layout, :across))
   add_section(edit lines, :down, list_lines(puzzle.grid, layout, :down))
   add_section(edit lines, :shelf, shelf_lines(layout))
@@ -71,5 +72,5 @@ fn file_lines(puzzle: Puzzle, layout: Layout) -> List<Text> {
 }
 
 pub fn file_text(puzzle: Puzzle, layout: Layout) -> Text {
-  file_lines(puzzle, layout).join(puzzle.line_ending) + puzzle.line_ending
+  puzzle.top + file_lines(puzzle, layout).map(line => line + puzzle.line_ending).join("")
 }
