@@ -8,9 +8,52 @@ import ./mistake { Problem }
 // A number in some clue's label.
 data Mention { clue: Size, direction: Direction? }
 
-pub type OldNumbers { clues: [Clue], mentions: Map<Int, List<Mention>> }
+pub type OldNumbers { pub readonly clues: [Clue], mentions: Map<Int, List<Mention>> }
+  // The mentions are just the names that are in the labels.
+  claim every number, mentions in @mentions {
+    every mention in mentions {
+      mention.clue < @clues.size
+        and @clues[mention.clue].label.has(Name { number, direction: mention.direction })
+    }
+  }
+  claim every at, clue in @clues {
+    every name in clue.label {
+      @mentions.get(name.number) is some(mentions)
+        and mentions.has(Mention { clue: at, direction: name.direction })
+    }
+  }
+
+// The label has this number, and doesn't give it another direction. If it gives it none, it only
+// counts when no label has the very name.
+spec fn goes_by(clue: Clue, name: Name, clues: [Clue]) -> Bool {
+  if name.direction is none {
+    return any own in clue.label { own.number == name.number }
+  }
+
+  if any other in clues { other.label.has(name) } { return clue.label.has(name) }
+  clue.label.has(Name { number: name.number, direction: none })
+}
+
+// A reference with these names could mean this clue.
+pub spec fn could_mean(names: [Name], clue: Clue, clues: [Clue]) -> Bool {
+  every name in names { goes_by(clue, name, clues) }
+}
+
+// The names could mean a clue with these letters, and none with any others.
+pub spec fn means(names: [Name], letters: [Char], clues: [Clue]) -> Bool {
+  (any clue in clues { could_mean(names, clue, clues) }) and every clue in clues {
+    if could_mean(names, clue, clues) { clue.answer.letters == letters }
+  }
+}
+
+// The names could mean no clue, or two different answers.
+pub spec fn is_unclear(names: [Name], clues: [Clue]) -> Bool {
+  every clue in clues { not means(names, clue.answer.letters, clues) }
+}
 
 pub fn OldNumbers.new(clues: [Clue]) -> OldNumbers {
+  claim result.clues == clues
+
   var mentions = Map<Int, List<Mention>>()
   for at, clue in clues {
     for name in clue.label {
@@ -23,6 +66,11 @@ pub fn OldNumbers.new(clues: [Clue]) -> OldNumbers {
 
 // The 12 in a label such as "5, 12" is taken to go whichever way no other label's 12 does.
 fn OldNumbers.clues_named(self, name: Name) -> List<Size> {
+  claim every at in result { at < @clues.size and goes_by(@clues[at], name, @clues) }
+  claim every at, clue in @clues {
+    if goes_by(clue, name, @clues) { result.has(at) }
+  }
+
   mentions = @mentions.get(name.number) else return []
   if name.direction is none { return mentions.map(mention => mention.clue) }
 
@@ -33,9 +81,30 @@ fn OldNumbers.clues_named(self, name: Name) -> List<Size> {
 
 // Returns the position of the clue that had all these numbers. It never guesses between answers.
 pub fn OldNumbers.find(self, names: [Name]) -> Size {
+  claim if succeeds {
+    result < @clues.size
+      and could_mean(names, @clues[result], @clues)
+      and means(names, @clues[result].answer.letters, @clues)
+  }
+
+  claim fails == is_unclear(names, @clues)
+
+  // Whatever the other labels are, a reference that copies one never goes to another answer.
+  claim every clue in @clues {
+    if succeeds and clue.label == names { @clues[result].answer.letters == clue.answer.letters }
+  }
+
   var found = @clues_named(names[0])
-  for name in names[1..] {
-    named = @clues_named(name)
+  for done in 1..names.size {
+    invariant every at in found {
+      at < @clues.size and every i in 0..done { goes_by(@clues[at], names[i], @clues) }
+    }
+
+    invariant every at, clue in @clues {
+      if could_mean(names, clue, @clues) { found.has(at) }
+    }
+
+    named = @clues_named(names[done])
     found.retain(clue => named.has(clue))
   }
 
