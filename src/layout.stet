@@ -4,7 +4,7 @@ import ./grid { Grid }
 import ./mistake { Mistake }
 import ./placing
 import ./puzzle { Puzzle }
-import ./references { NewNumbers, OldNumbers }
+import ./references { NewNumbers, OldNumbers, is_unclear, keeps_answer }
 import ./seating { Run, Seating }
 
 pub data Layout {
@@ -25,6 +25,21 @@ spec fn is_same_clue(before: Clue, after: Clue) -> Bool {
     and every at in 0..before.wording.size { is_same_piece(before.wording[at], after.wording[at]) }
 }
 
+// Each reference is in its old place, and still points to the answer that it meant.
+spec fn keeps_references(before: Clue, after: Clue, old_clues: [Clue], new_clues: [Clue]) -> Bool {
+  after.wording.size == before.wording.size and every at, piece in before.wording {
+    if piece is :reference(was) {
+      after.wording[at] is :reference(now) and keeps_answer(was, now, old_clues, new_clues)
+    }
+  }
+}
+
+spec fn has_unclear_reference(clue: Clue, clues: [Clue]) -> Bool {
+  any piece in clue.wording {
+    piece is :reference(:by_number(names)) and is_unclear(names, clues)
+  }
+}
+
 fn blank_for(grid: Grid, entry: Size) -> Clue {
   answer = grid.entries[entry].word
   Clue { line: 0, list: none, label: [], wording: [], count: none, answer, note: none }
@@ -39,7 +54,13 @@ fn relabeled(clue: Clue, grid: Grid, run: Run) -> Clue {
 }
 
 fn repointed(clue: Clue, before: OldNumbers, after: NewNumbers) -> Clue {
+  proved require before.clues.size <= after.clues.size
+    and every at, old_clue in before.clues { after.clues[at].answer == old_clue.answer }
+
   claim if succeeds { is_same_clue(clue, result) }
+  claim if succeeds { result.label == clue.label and result.list == clue.list }
+  claim if succeeds { keeps_references(clue, result, before.clues, after.clues) }
+  claim fails == has_unclear_reference(clue, before.clues)
 
   var wording = List<Piece>()
   for piece in clue.wording {
@@ -52,6 +73,49 @@ fn repointed(clue: Clue, before: OldNumbers, after: NewNumbers) -> Clue {
   }
 
   Clue { ..clue, wording }
+}
+
+// `clues` are the old clues with their new labels, and then the new blanks.
+fn all_repointed(old_clues: [Clue], clues: [Clue]) -> List<Clue> {
+  proved require old_clues.size <= clues.size
+    and every at, clue in old_clues { clues[at].answer == clue.answer }
+
+  claim if succeeds {
+    result.size == clues.size and every at, clue in clues {
+      is_same_clue(clue, result[at])
+        and result[at].label == clue.label
+        and result[at].list == clue.list
+        and keeps_references(clue, result[at], old_clues, result)
+    }
+  }
+
+  claim fails == any clue in clues { has_unclear_reference(clue, old_clues) }
+
+  before = OldNumbers.new(old_clues)
+  after = NewNumbers.new(clues)
+  new_clues = clues.map(clue => repointed(clue, before, after))
+  prove every at, clue in clues { keeps_references(clue, new_clues[at], old_clues, new_clues) } by {
+    only_labels_matter(clue, new_clues[at], old_clues, clues, new_clues)
+  }
+
+  new_clues
+}
+
+// Where a reference points depends only on the clues' labels and answers.
+proof fn only_labels_matter(
+  before: Clue,
+  after: Clue,
+  old_clues: [Clue],
+  these: [Clue],
+  those: [Clue],
+) {
+  require keeps_references(before, after, old_clues, these)
+  require those.size == these.size
+  require every at, clue in these {
+    those[at].label == clue.label and those[at].answer == clue.answer
+  }
+
+  claim keeps_references(before, after, old_clues, those)
 }
 
 pub fn renumber(puzzle: Puzzle) -> Layout {
@@ -67,6 +131,15 @@ pub fn renumber(puzzle: Puzzle) -> Layout {
       and every at in 0..puzzle.clues.size { is_same_clue(puzzle.clues[at], result.clues[at]) }
   }
 
+  claim if succeeds {
+    result.clues.size >= puzzle.clues.size and every at, clue in puzzle.clues {
+      keeps_references(clue, result.clues[at], puzzle.clues, result.clues)
+    }
+  }
+
+  // It never guesses, and refuses nothing else.
+  claim fails == any clue in puzzle.clues { has_unclear_reference(clue, puzzle.clues) }
+
   grid = puzzle.grid
   placed = placing.place(grid, puzzle.clues)
   var seating = copy placed.seating, clues = copy puzzle.clues
@@ -79,11 +152,7 @@ pub fn renumber(puzzle: Puzzle) -> Layout {
 
   for at in 0..clues.size { clues[at] = relabeled(clues[at], grid, seating.runs[at]) }
 
-  before = OldNumbers.new(puzzle.clues)
-  after = NewNumbers.new(clues)
-  Layout {
-    clues: clues.map(clue => repointed(clue, before, after)),
-    seating,
-    abandoned: placed.abandoned,
-  }
+  prove every at, clue in puzzle.clues { clues[at].wording == clue.wording }
+  prove every at in puzzle.clues.size..clues.size { clues[at].wording.size == 0 }
+  Layout { clues: all_repointed(puzzle.clues, clues), seating, abandoned: placed.abandoned }
 }

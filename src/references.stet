@@ -116,15 +116,20 @@ pub fn OldNumbers.find(self, names: [Name]) -> Size {
   first
 }
 
-pub type NewNumbers { clues: [Clue], in_grid: Map<List<Char>, Size> }
+pub type NewNumbers { pub readonly clues: [Clue], in_grid: Map<List<Char>, Size> }
   claim every letters, at in @in_grid {
     at < @clues.size and @clues[at].answer.letters == letters and not @clues[at].label.is_empty()
   }
+  claim every clue in @clues { clue.label.is_empty() or @in_grid.has(clue.answer.letters) }
 
-// The reference either spells out these letters, or is the label of a clue that has them.
-spec fn points_to(reference: Reference, letters: [Char], clues: [Clue]) -> Bool {
+// The reference is the label of a clue with these letters. Only if there's no such label does it
+// spell them out.
+pub spec fn points_to(reference: Reference, letters: [Char], clues: [Clue]) -> Bool {
   match reference {
-    :by_answer(answer) => answer.letters == letters
+    :by_answer(answer) => {
+      answer.letters == letters
+        and every clue in clues { clue.label.size == 0 or clue.answer.letters != letters }
+    }
     :by_number(names) => {
       names.size > 0
         and any clue in clues { clue.label == names and clue.answer.letters == letters }
@@ -133,6 +138,8 @@ spec fn points_to(reference: Reference, letters: [Char], clues: [Clue]) -> Bool 
 }
 
 pub fn NewNumbers.new(clues: [Clue]) -> NewNumbers {
+  claim result.clues == clues
+
   var in_grid = Map<List<Char>, Size>()
   for at, clue in clues {
     if not clue.label.is_empty() and not in_grid.has(clue.answer.letters) {
@@ -156,13 +163,36 @@ fn NewNumbers.of_clue(self, at: Size) -> Reference {
   require at < @clues.size
 
   claim points_to(result, @clues[at].answer.letters, @clues)
+  claim @clues[at].label.is_empty() or result == :by_number(@clues[at].label)
 
   clue = @clues[at]
   if clue.label.is_empty() { @of_answer(clue.answer) } else { :by_number(clue.label) }
 }
 
-// Each clue has to be at the same position in `before` and `after`.
+// `after` points to the answer that `before` meant among the old clues.
+pub spec fn keeps_answer(
+  before: Reference,
+  after: Reference,
+  old_clues: [Clue],
+  new_clues: [Clue],
+) -> Bool {
+  match before {
+    :by_answer(answer) => points_to(after, answer.letters, new_clues)
+    :by_number(names) => any clue in old_clues {
+      means(names, clue.answer.letters, old_clues)
+        and points_to(after, clue.answer.letters, new_clues)
+    }
+  }
+}
+
 pub fn follow(reference: Reference, before: OldNumbers, after: NewNumbers) -> Reference {
+  // Each clue has to be at the same position in `before` and `after`.
+  proved require before.clues.size <= after.clues.size
+    and every at, clue in before.clues { after.clues[at].answer == clue.answer }
+
+  claim if succeeds { keeps_answer(reference, result, before.clues, after.clues) }
+  claim fails == (reference is :by_number(names) and is_unclear(names, before.clues))
+
   match reference {
     :by_number(names) => after.of_clue(before.find(names))
     :by_answer(answer) => after.of_answer(answer)
