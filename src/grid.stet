@@ -72,6 +72,11 @@ pub fn Grid.new(rows: [List<Square>]) -> Grid {
   Grid { entries }
 }
 
+// The letters that these entries hold, one entry after another.
+pub spec fn Grid.spelled(self, run: [Size]) -> [Char] {
+  run.flat_map(at => if at < @entries.size { @entries[at].word.letters } else { [] })
+}
+
 // Returns the shortest name that can only mean this entry.
 pub fn Grid.name(self, at: Size) -> Name {
   require at < @entries.size

@@ -53,6 +53,22 @@ type Search {
   evicted: List<Size> = [],  // The clues that have made way, and need other entries.
   settled: List<Size> = [],  // The clues that this attempt has seated, which can't move again.
 }
+  claim every word, entries in @entries_by_word {
+    every at in entries {
+      at < @grid.entries.size and @grid.entries[at].word.letters == word
+    }
+  }
+  claim spells_answers(@seating, @grid, @clues)
+  claim every clue in @evicted { clue < @clues.size }
+
+// Each clue that's in the grid has entries that spell its answer.
+pub spec fn spells_answers(seating: Seating, grid: Grid, clues: [Clue]) -> Bool {
+  seating.owners.size == grid.entries.size
+    and seating.runs.size == clues.size
+    and every at, run in seating.runs {
+      run.size == 0 or grid.spelled(run) == clues[at].answer.letters
+    }
+}
 
 // Returns where an entry that begins at `start` might end in the answer, best first: between words
 // before inside one, and then the longest.
@@ -70,6 +86,10 @@ fn possible_ends(answer: Answer, start: Size, longest_word: Size) -> List<Size> 
 
 // Returns the entries that could come next in a clue's run and spell its letters from start to end.
 fn Search.candidates(self, clue: Clue, run: Run, start: Size, end: Size) -> List<Size> {
+  claim start <= end <= clue.answer.letters.size and every at in result {
+    at < @grid.entries.size and @grid.entries[at].word.letters == clue.answer.letters[start..end]
+  }
+
   is_last = end == clue.answer.letters.size
   matching = @entries_by_word.get(clue.answer.letters[start..end]) else return []
   free = matching.filter(entry => @seating.owners[entry] is none and not run.has(entry))
@@ -107,6 +127,12 @@ fn Search.is_worth_taking(self, entry: Size, is_whole: Bool) -> Bool {
 // Tries to finish a run that spells the answer up to `start`, to seat the clue there, and to seat
 // every clue that's evicted. If it can't, it leaves everything as it was.
 fn Search.extend(edit self, clue: Size, edit run: Run, start: Size) -> Bool {
+  proved require clue < @clues.size and start <= @clues[clue].answer.letters.size
+  proved require @grid.spelled(run) == @clues[clue].answer.letters[..start]
+
+  claim result or run == old run
+  claim @grid == old @grid and @clues == old @clues
+
   answer = @clues[clue].answer
 
   // allow(slow-guard): checking the spelling costs one pass over an answer.
@@ -143,7 +169,10 @@ fn Search.evict_from(edit self, entry: Size) -> (Size, Run)? {
 
 // Seats a clue and goes on to those that are evicted, or else leaves everything as it was.
 fn Search.settle(edit self, clue: Size, run: Run) -> Bool {
+  proved require clue < @clues.size and @grid.spelled(run) == @clues[clue].answer.letters
   require run.flat_map(entry => @grid.entries[entry].word.letters) == @clues[clue].answer.letters
+
+  claim @grid == old @grid and @clues == old @clues
 
   @seating.seat(clue, run)
   next = @evicted.pop() else return true
@@ -158,7 +187,7 @@ fn Search.settle(edit self, clue: Size, run: Run) -> Bool {
 }
 
 pub fn place(grid: Grid, clues: [Clue]) -> Placing {
-  claim result.seating.owners.size == grid.entries.size and result.seating.runs.size == clues.size
+  claim spells_answers(result.seating, grid, clues)
 
   var search = Search {
     grid,
@@ -170,14 +199,22 @@ pub fn place(grid: Grid, clues: [Clue]) -> Placing {
   }
 
   for at, entry in grid.entries {
+    invariant search.grid == grid and search.clues == clues
+
     search.entries_by_word.get_or_insert(entry.word.letters, []).push(at)
     search.longest_word = max(search.longest_word, entry.word.letters.size)
   }
 
   var abandoned = Set<Size>()
   for rank in Rank.all {
+    invariant search.grid == grid and search.clues == clues
+
     for attempt in Attempt.all {
+      invariant search.grid == grid and search.clues == clues
+
       for at, clue in clues {
+        invariant search.grid == grid and search.clues == clues
+
         if rank_of(clue) != rank or search.seating.is_seated(at) or not may_try(clue, attempt) {
           continue
         }
