@@ -77,14 +77,19 @@ pub spec fn Grid.spelled(self, run: [Size]) -> [Char] {
   run.flat_map(at => if at < @entries.size { @entries[at].word.letters } else { [] })
 }
 
+// The name fits this entry and no other, and has a direction only if its number alone wouldn't do.
+pub spec fn Grid.is_name_of(self, name: Name, at: Size) -> Bool {
+  at < @entries.size
+    and (every other in 0..@entries.size { name.fits(@entries[other]) == (other == at) })
+    and (name.direction is none
+      or any other in 0..@entries.size { other != at and @entries[other].number == name.number })
+}
+
 // Returns the shortest name that can only mean this entry.
 pub fn Grid.name(self, at: Size) -> Name {
   require at < @entries.size
 
-  claim every other in 0..@entries.size { result.fits(@entries[other]) == (other == at) }
-  claim if result.direction is not none {
-    any other in 0..@entries.size { other != at and @entries[other].number == result.number }
-  }
+  claim @is_name_of(result, at)
 
   entry = @entries[at]
   twin = if entry.direction == :across { at + 1 } else { at - 1 }

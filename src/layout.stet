@@ -1,10 +1,10 @@
 // Gives the clues and their references new numbers, and every entry that's left over a blank.
 import ./clue { Clue, Piece }
-import ./grid { Grid }
+import ./grid { Grid, Name }
 import ./mistake { Mistake }
-import ./placing
+import ./placing { spells_answers }
 import ./puzzle { Puzzle }
-import ./references { NewNumbers, OldNumbers, is_unclear, keeps_answer }
+import ./references { NewNumbers, OldNumbers, is_unclear, keeps_answer, points_to }
 import ./seating { Run, Seating }
 
 pub data Layout {
@@ -34,6 +34,22 @@ spec fn keeps_references(before: Clue, after: Clue, old_clues: [Clue], new_clues
   }
 }
 
+// The label names the run's entries in order, and the clue is in the list of the first. With no
+// entries, it has no label and is on the shelf.
+spec fn is_labeled(clue: Clue, grid: Grid, run: [Size]) -> Bool {
+  clue.label.size == run.size
+    and (every place, entry in run { grid.is_name_of(clue.label[place], entry) })
+    and if run.size == 0 { clue.list is none } else { clue.list == grid.entries[run[0]].direction }
+}
+
+// Every entry has an owner, and Seating's own claims say that it can't have two. Each clue's
+// entries spell its answer, and are the ones that its label names.
+pub spec fn Layout.fits(self, grid: Grid) -> Bool {
+  spells_answers(@seating, grid, @clues)
+    and (every owner in @seating.owners { owner is not none })
+    and every at, clue in @clues { is_labeled(clue, grid, @seating.runs[at]) }
+}
+
 spec fn has_unclear_reference(clue: Clue, clues: [Clue]) -> Bool {
   any piece in clue.wording {
     piece is :reference(:by_number(names)) and is_unclear(names, clues)
@@ -46,6 +62,8 @@ fn blank_for(grid: Grid, entry: Size) -> Clue {
 }
 
 fn relabeled(clue: Clue, grid: Grid, run: Run) -> Clue {
+  claim is_labeled(result, grid, run)
+
   Clue {
     ..clue,
     list: run.first().map(entry => grid.entries[entry].direction),
@@ -119,13 +137,7 @@ proof fn only_labels_matter(
 }
 
 pub fn renumber(puzzle: Puzzle) -> Layout {
-  // Every entry has an owner, and Seating's own claims say that it can't have two.
-  claim if succeeds {
-    result.seating.owners.size == puzzle.grid.entries.size
-      and result.seating.runs.size == result.clues.size
-      and every owner in result.seating.owners { owner is not none }
-  }
-
+  claim if succeeds { result.fits(puzzle.grid) }
   claim if succeeds {
     result.clues.size >= puzzle.clues.size
       and every at in 0..puzzle.clues.size { is_same_clue(puzzle.clues[at], result.clues[at]) }
@@ -144,15 +156,41 @@ pub fn renumber(puzzle: Puzzle) -> Layout {
   placed = placing.place(grid, puzzle.clues)
   var seating = copy placed.seating, clues = copy puzzle.clues
   for entry in 0..grid.entries.size {
+    invariant spells_answers(seating, grid, clues)
+
     if seating.owners[entry] is none {
       seating.seat_new(entry)
       clues.push(blank_for(grid, entry))
     }
   }
 
-  for at in 0..clues.size { clues[at] = relabeled(clues[at], grid, seating.runs[at]) }
+  for at in 0..clues.size {
+    invariant spells_answers(seating, grid, clues)
+    invariant every done in 0..at { is_labeled(clues[done], grid, seating.runs[done]) }
+
+    clues[at] = relabeled(clues[at], grid, seating.runs[at])
+  }
 
   prove every at, clue in puzzle.clues { clues[at].wording == clue.wording }
   prove every at in puzzle.clues.size..clues.size { clues[at].wording.size == 0 }
   Layout { clues: all_repointed(puzzle.clues, clues), seating, abandoned: placed.abandoned }
+}
+
+// A solver who looks up a reference's numbers in the grid is never sent to the wrong letters, and
+// never has to choose between two entries.
+pub proof fn solver_finds_answer(
+  layout: Layout,
+  grid: Grid,
+  names: List<Name>,
+  letters: [Char],
+  found: [Size],
+) {
+  require layout.fits(grid) and points_to(:by_number(names), letters, layout.clues)
+  require found.size == names.size
+  require every place, entry in found {
+    entry < grid.entries.size and names[place].fits(grid.entries[entry])
+  }
+
+  claim grid.spelled(found) == letters
+  claim every place, entry in found { grid.is_name_of(names[place], entry) }
 }
