@@ -18,6 +18,8 @@ pub type Answer {
   // The numbers in a letter count add up to the letters that go in the grid.
   claim @words.sum(word => word.size) == @letters.size
   claim @letters.size > 0 and every word in @words { word.size > 0 }
+  // Every word but the first has a mark before it, so no two numbers run together.
+  claim every at, word in @words { (word.gap == :start) == (at == 0) }
 
 // Returns a letter as it's compared: in capitals, and without its accent if it's Latin, since
 // CAFÉ goes in a grid as CAFE.
@@ -30,6 +32,8 @@ fn grid_letter(letter: Char) -> Char {
 pub fn Answer.parse(spelling: Str) -> Answer? {
   var letters = List<Char>(), words = List<Word>(), gap: Gap? = :start
   for c in unicode.nfc(spelling).chars {
+    invariant (gap == :start) == words.is_empty()
+
     if unicode.is_letter(c) {
       letters.push(grid_letter(c))
       if gap.take() is some(before) {
@@ -50,5 +54,47 @@ pub fn Answer.parse(spelling: Str) -> Answer? {
   Answer { spelling, letters, words }
 }
 
+// The words' lengths, with a hyphen between two that are hyphenated, and a comma between others.
+pub spec fn written_count(words: [Word]) -> [u8] {
+  last = words.last() else return []
+  if words.size == 1 { return signed_decimal(last.size) }
+  mark: u8 = if last.gap == :hyphen { '-' } else { ',' }
+  written_count(words[..words.size - 1]) + [mark] + signed_decimal(last.size)
+}
+
+spec fn without_hyphens(count: [u8]) -> [u8] {
+  count.map(b => if b == '-' { ',' } else { b })
+}
+
+// What a solver gets by adding up the numbers in a count.
+spec fn total_of(count: [u8]) -> Int {
+  without_hyphens(count).parts(',').sum(number => parsed_int(number) else 0)
+}
+
+proof fn count_adds_up(words: [Word]) {
+  require words.size > 0 and every word in words { word.size > 0 }
+
+  claim total_of(written_count(words)) == words.sum(word => word.size)
+
+  earlier = words[..words.size - 1]
+  size = words[words.size - 1].size
+  number = signed_decimal(size)
+  int_reads_back(size, 0)
+  prove every b in number { b != '-' and b != ',' }
+  prove without_hyphens(number) == number
+  parts_one(number, ',')
+  if earlier.size > 0 {
+    count_adds_up(earlier)
+    front = without_hyphens(written_count(earlier))
+    prove without_hyphens(written_count(words)) == front + [','] + number
+    parts_join(front, ',', number)
+  }
+}
+
 // Returns the letter count without its brackets, such as "3,6".
-pub fn Answer.count(self) -> Text { @words.map(word => "{word.gap.mark}{word.size}").join("") }
+pub fn Answer.count(self) -> Text {
+  claim result == written_count(@words)
+  claim total_of(result) == @letters.size by { count_adds_up(@words) }
+
+  @words.map(word => "{word.gap.mark}{word.size}").join("")
+}
