@@ -1,7 +1,7 @@
 // One line of a clue list, such as `5, 12 down. Dog after {3} (3,6) = RED SETTER // a note`.
 import unicode
-import ./answer { Answer }
-import ./grid { Direction, Name, names_text }
+import ./answer { Answer, written_count }
+import ./grid { Direction, Name, names_text, written_names }
 import ./mistake { Problem }
 
 // A reference names a clue by its numbers, or else by its answer.
@@ -116,7 +116,35 @@ pub fn Clue.parse(text: Str, line: Int, list: Direction?) -> Clue? {
   Clue { line, list, label, wording: parse_wording(wording), count, answer, note }
 }
 
+spec fn written_piece(piece: Piece) -> [u8] {
+  match piece {
+    :words(words) => words.bytes
+    :reference(:by_number(names)) => ['{'] + written_names(names) + ['}']
+    :reference(:by_answer(answer)) => ['{'] + answer.spelling.bytes + ['}']
+  }
+}
+
+// The first number leaves its direction to the list's heading.
+spec fn written_label(clue: Clue) -> [u8] {
+  first = clue.label.first() else return "?"
+  if first.direction != clue.list { return written_names(clue.label) }
+  written_names(clue.label.with_item_at(0, Name { number: first.number, direction: none }))
+}
+
+// The line that README.md describes: `NUMBER. Wording (count) = ANSWER // note`.
+pub spec fn written_line(clue: Clue) -> [u8] {
+  var line = written_label(clue) + ". "
+  if clue.wording.size > 0 {
+    line = line + clue.wording.flat_map(piece => written_piece(piece)) + " "
+  }
+
+  line = line + "(" + written_count(clue.answer.words) + ") = " + clue.answer.spelling
+  if clue.note is some(note) { line + " //" + note } else { line }
+}
+
 pub fn Reference.text(self) -> Text {
+  claim result == written_piece(:reference(self))
+
   match self {
     :by_number(names) => "\{{names_text(names)}}"
     :by_answer(answer) => "\{{answer.spelling}}"
@@ -125,11 +153,16 @@ pub fn Reference.text(self) -> Text {
 
 // Returns the clue's line. Its count always comes from its answer.
 pub fn Clue.text(self) -> Text {
+  claim result == written_line(self)
+
   var label = copy @label
   if not label.is_empty() and label[0].direction == @list { label[0].direction = none }
 
   var text = if label.is_empty() { "?. " } else { "{names_text(label)}. " }
-  for piece in @wording {
+  for at, piece in @wording {
+    invariant text
+      == written_label(self) + ". " + @wording[..at].flat_map(done => written_piece(done))
+
     match piece {
       :words(words) => text.add(words)
       :reference(reference) => text.add(reference.text())

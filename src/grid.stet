@@ -18,7 +18,17 @@ pub fn Name.fits(self, entry: Entry) -> Bool {
   @number == entry.number and (@direction is none or @direction == entry.direction)
 }
 
+pub spec fn written_name(name: Name) -> [u8] {
+  match name.direction {
+    none => signed_decimal(name.number)
+    some(:across) => signed_decimal(name.number) + " across"
+    some(:down) => signed_decimal(name.number) + " down"
+  }
+}
+
 pub fn Name.text(self) -> Text {
+  claim result == written_name(self)
+
   if @direction is some(direction) { "{@number} {direction.name}" } else { "{@number}" }
 }
 
@@ -97,4 +107,12 @@ pub fn Grid.name(self, at: Size) -> Name {
   Name { number: entry.number, direction: if is_shared { entry.direction } else { none } }
 }
 
-pub fn names_text(names: [Name]) -> Text { names.map(name => name.text()).join(", ") }
+pub spec fn written_names(names: [Name]) -> [u8] {
+  names.map(name => written_name(name)).join(", ")
+}
+
+pub fn names_text(names: [Name]) -> Text {
+  claim result == written_names(names)
+
+  names.map(name => name.text()).join(", ")
+}
