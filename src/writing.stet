@@ -1,10 +1,47 @@
 // Writes a renumbered clue file.
-import ./grid { Direction, Grid }
+import ./clue { written_line }
+import ./grid { Direction, Grid, written_name }
 import ./layout { Layout }
 import ./puzzle { Puzzle, Section }
 
-// A clue is listed at its first entry, and its other entries point there.
+// A clue is listed at its first entry, and its other entries give the first name in its label.
+spec fn written_entry(grid: Grid, layout: Layout, at: Int) -> [u8] {
+  entry = grid.entries.get(at) else return []
+  some(some(owner)) = layout.seating.owners.get(at) else return []
+  clue = layout.clues.get(owner) else return []
+  first = clue.label.first() else return []
+  if first.fits(entry) { return written_line(clue) }
+  signed_decimal(entry.number) + ". See " + written_name(first)
+}
+
+// One line for each entry that goes this way, in the grid's order.
+spec fn written_list(grid: Grid, layout: Layout, direction: Direction) -> [[u8]] {
+  range_list(0, grid.entries.size)
+    .filter(at => grid.entries[at].direction == direction)
+    .map(at => written_entry(grid, layout, at))
+}
+
+spec fn written_shelf(layout: Layout) -> [[u8]] {
+  layout.clues
+    .filter(clue => clue.label.size == 0 and (clue.wording.size > 0 or clue.note is not none))
+    .map(clue => written_line(clue))
+}
+
+spec fn written_section(heading: [u8], body: [[u8]]) -> [[u8]] {
+  if body.size == 0 { [] } else { [[], heading] + body }
+}
+
+spec fn written_lists(grid: Grid, layout: Layout) -> [[u8]] {
+  written_section("Across:", written_list(grid, layout, :across))
+    + written_section("Down:", written_list(grid, layout, :down))
+    + written_section("Shelf:", written_shelf(layout))
+}
+
 fn entry_line(grid: Grid, layout: Layout, entry: Size) -> Text {
+  proved require layout.fits(grid) and entry < grid.entries.size
+
+  claim result == written_entry(grid, layout, entry)
+
   owner = layout.seating.owners[entry] else panic("every entry has a clue or a blank")
   first = layout.seating.runs[owner][0]
   if first == entry { return layout.clues[owner].text() }
@@ -12,6 +49,9 @@ fn entry_line(grid: Grid, layout: Layout, entry: Size) -> Text {
 }
 
 fn list_lines(grid: Grid, layout: Layout, direction: Direction) -> List<Text> {
+  proved require layout.fits(grid)
+
+  claim result == written_list(grid, layout, direction)
   claim every at, entry in grid.entries {
     if entry.direction == direction { result.has(entry_line(grid, layout, at)) }
   }
@@ -25,6 +65,10 @@ fn list_lines(grid: Grid, layout: Layout, direction: Direction) -> List<Text> {
 }
 
 fn shelf_lines(layout: Layout) -> List<Text> {
+  proved require layout.seating.runs.size == layout.clues.size
+    and every at, clue in layout.clues { clue.label.size == layout.seating.runs[at].size }
+
+  claim result == written_shelf(layout)
   claim every at, clue in layout.clues {
     if clue.is_written() and not layout.seating.is_seated(at) { result.has(clue.text()) }
   }
@@ -38,6 +82,7 @@ fn shelf_lines(layout: Layout) -> List<Text> {
 }
 
 fn add_section(edit lines: List<Text>, section: Section, body: [Text]) {
+  claim lines == old lines + written_section(section.heading, body)
   claim every line in old lines + body { lines.has(line) }
 
   if body.is_empty() { return }
@@ -50,6 +95,9 @@ fn add_section(edit lines: List<Text>, section: Section, body: [Text]) {
 fn file_lines(puzzle: Puzzle, layout: Layout) -> List<Text> {
   require layout.seating.owners.size == puzzle.grid.entries.size
   require layout.seating.runs.size == layout.clues.size
+  proved require layout.fits(puzzle.grid)
+
+  claim result == written_lists(puzzle.grid, layout)
 
   // Every clue with wording or a note has a line, in a list or on the shelf.
   claim every clue in layout.clues {
@@ -72,5 +120,12 @@ fn file_lines(puzzle: Puzzle, layout: Layout) -> List<Text> {
 }
 
 pub fn file_text(puzzle: Puzzle, layout: Layout) -> Text {
-  puzzle.top + file_lines(puzzle, layout).map(line => line + puzzle.line_ending).join("")
+  proved require layout.fits(puzzle.grid)
+
+  claim result
+    == puzzle.top + written_lists(puzzle.grid, layout).flat_map(line => line + puzzle.line_ending)
+
+  var text = copy puzzle.top
+  for line in file_lines(puzzle, layout) { text.add(line + puzzle.line_ending) }
+  text
 }
