@@ -104,9 +104,12 @@ fn is_pointer(text: Str) -> Bool {
 
 // Returns none for a line such as "12. See 5", which only repeats what another line's label says.
 pub fn Clue.parse(text: Str, line: Int, list: Direction?) -> Clue? {
+  // A line with an answer is read or refused, and never passed over.
+  claim if succeeds and text.cut('.') is (_, some(rest)) and rest.has('=') { result is not none }
+
   (numbers, some(rest)) = text.cut('.') else fail Problem.no_label
   label = parse_label(numbers, list) else fail Problem.no_label
-  if is_pointer(rest) { return none }
+  if not rest.has('=') and is_pointer(rest) { return none }
 
   (body, note) = split_note(rest.trim_end())
   (surface, some(padded)) = body.cut_last('=') else fail Problem.no_answer

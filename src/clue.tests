@@ -42,6 +42,11 @@ test "a pointer isn't a clue" {
   expect Clue.parse(each("12. See 5", "12. see 5 down", "12. See \{5}"), 1, :down) is none
 }
 
+test "a clue that starts like a pointer is kept" {
+  wording = each("See 5", "See \{5}", "See \{5} again")
+  expect tidied("1. {wording} = ELY") == "1. {wording} (3) = ELY"
+}
+
 test "a blank counts as written once it has a note" {
   expect not parsed("1. (3) = CAT").is_written()
   expect parsed("1. (3) = CAT // anagram of ACT?").is_written()
@@ -79,4 +84,22 @@ test "any line that's accepted reads back with the same wording" (
     "1. {before.map(token => token.text).join("")}= CAT{after.map(token => token.text).join("")}"
   clue = parsed(line) catch _ { return }
   expect parsed(clue.text()) == Clue { ..clue, count: clue.answer.count() }
+}
+
+table Fragment | text: Str {
+  see          | "See"
+  space        | " "
+  number       | "5"
+  brackets     | "(5)"
+  stop         | "."
+  equals       | "="
+  accent       | "e\u{301}"
+  by_number    | "\{5 down, 7}"
+  by_answer    | "\{red setter}"
+}
+
+test "wording is written just as it was read" (fragments: List<Fragment>) {
+  wording = fragments.map(fragment => fragment.text).join("")
+  line = "1. {wording.trim()} (3) = CAT"
+  if not wording.is_blank() { expect tidied(line) == line }
 }
