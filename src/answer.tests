@@ -6,6 +6,7 @@ test "a count follows the answer's spaces and hyphens" {
   expect count_of("CAT") == "3"
   expect count_of("RED  SETTER") == "3,6"
   expect count_of("JACK-IN-THE-BOX") == "4-2-3-3"
+  expect count_of("YO{each("\u{2010}", "\u{2011}")}YO") == "2-2"
   expect count_of("READY, STEADY, GO!") == "5,6,2"
   expect count_of("-TO – DO LIST-") == "2-2,4"
 }

@@ -42,6 +42,29 @@ test "a mistake in the file changes nothing" with scenarios {
   })
 }
 
+test "a reference that can't be followed changes nothing, and she's told why" with scenarios {
+  with_tool(() => {
+    (reference, message) = each(
+      ("\{2}", "no clue is numbered \{2}, so write the answer between the braces"),
+      ("\{1}", "\{1} fits more than one clue, so add across or down, or write the answer"),
+      ("\{1 up}", "\{1 up} isn't a reference, such as \{5}, \{5 down} or \{ANSWER}"),
+      ("\{1", "a reference needs both of its braces, as in \{5}"),
+    )
+    contents = stale + "Down:\n1. Flees {reference} = CAT\n"
+    write_file("in", contents)
+    expect run_command(each("in", "-n in"))
+      == CommandResult { exit_code: 1, stderr: "renumber: line 7: {message}\n" }
+    expect read_file("in") == contents
+  })
+}
+
+test "a wrong option changes nothing" with scenarios {
+  with_tool(() => {
+    expect run_command("--dryrun in").exit_code == 2
+    expect read_file("in") == stale
+  })
+}
+
 test "a file that isn't UTF-8 is refused" with scenarios {
   with_tool(() => {
     write_file("in", concat(["Grid:\nCAF", [0xc9], "\n"]))

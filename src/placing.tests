@@ -83,6 +83,13 @@ test "a clue moves to other entries if that saves another from the shelf" {
   expect places(picture, "9. a = CARPET BAG; 8. b = RED CARPET; 7. c = RED BAG") == "3, 4; 5, 1; -"
 }
 
+test "a clue that makes way can move a third in turn" {
+  picture = "CARPET#CAR#PET#CARPETBAG#GER#BAGGER#MEN"
+  clues = "9. a = CARPET; 8. b = CARPETBAG GER"
+  expect places(picture, clues) == "1; 4, 5"
+  expect places(picture, clues + "; 7. c = CARPETBAG MEN") == "2, 3; 1, 6; 4, 7"
+}
+
 test "a clue doesn't move for a shelved one, or to no purpose" {
   picture = "CARPET#BAG#CAR#PETBAG#RED"
   expect places(picture, "9. a = CARPET BAG; Shelf:; ?. b = RED CARPET") == "1, 2; -"

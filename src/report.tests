@@ -23,6 +23,11 @@ test "moves to and from the shelf are reported, with the references that they br
       """
 }
 
+test "only the references that change are counted" {
+  expect reported("CAT#DOG", "1. \{1}, \{2}, \{DOG} = CAT; 2. a = DOG")
+    == "0 clues renumbered, 1 reference corrected"
+}
+
 test "a newly linked answer is pointed out, since it may be a coincidence" {
   expect reported("CAR#PET", "1. Rug = CARPET")
     .starts_with("1 across, 2 (CARPET): now spread over 2 entries\n")
