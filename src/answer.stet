@@ -79,9 +79,7 @@ proof fn count_adds_up(words: [Word]) {
   earlier = words[..words.size - 1]
   size = words[words.size - 1].size
   number = signed_decimal(size)
-  int_reads_back(size, 0)
   prove every b in number { b != '-' and b != ',' }
-  prove without_hyphens(number) == number
   parts_one(number, ',')
   if earlier.size > 0 {
     count_adds_up(earlier)

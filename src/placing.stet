@@ -199,8 +199,6 @@ pub fn place(grid: Grid, clues: [Clue]) -> Placing {
   }
 
   for at, entry in grid.entries {
-    invariant search.grid == grid and search.clues == clues
-
     search.entries_by_word.get_or_insert(entry.word.letters, []).push(at)
     search.longest_word = max(search.longest_word, entry.word.letters.size)
   }
@@ -213,8 +211,6 @@ pub fn place(grid: Grid, clues: [Clue]) -> Placing {
       invariant search.grid == grid and search.clues == clues
 
       for at, clue in clues {
-        invariant search.grid == grid and search.clues == clues
-
         if rank_of(clue) != rank or search.seating.is_seated(at) or not may_try(clue, attempt) {
           continue
         }
