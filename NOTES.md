@@ -4,6 +4,7 @@
 - SPEC.md gives no file format, so README.md defines one. Should it match a program that the setter already uses?
 - When a count and its answer disagree about word breaks, as in `(3,6) = REDSETTER`, which is right? For now the answer is, so the count becomes `(9)`.
 - Can a reference mean one entry of a linked answer? For now it always means the whole answer.
+- Should a listed clue move to let a shelved one back? For now it doesn't, so if an answer can be split in two ways, putting the old grid back may leave another on the shelf.
 
 ## Rules that must always hold
 1. No clue that I wrote is ever discarded, and its wording stays as I wrote it.

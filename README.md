@@ -61,20 +61,33 @@ Shelf:
   an answer is out of the grid, references to it spell it out. Numbers outside braces aren't touched.
 
 ## What's proved, and what's tested
-Proved, for every run that finishes:
-- Once the file has been read, every written clue gets a line in the new lists or on the shelf, with
-  the same answer, note and words around its references.
-- Every entry is given to exactly one clue or blank.
-- The word lengths that a count is printed from add up to its answer's letters.
-- The name that's chosen for an entry fits no other, and says across or down only if it has to.
-- Looking up an answer's new reference gives the label of a clue with those letters, or else spells
-  them out. Working out which answer an old number meant, and putting the new reference in its
-  place, are only tested.
-- A dry run doesn't write to any file.
+The proofs start once the file has been read and its grid numbered, and end at the new file's text.
+They hold for every run that finishes:
+- Every written clue gets a line in the new lists or on the shelf, with the same answer, note and
+  words around its references.
+- Every entry belongs to exactly one clue or blank, and a clue's entries spell its answer.
+- A clue's label names just its entries, in order, and it's in the list of the first. Each of its
+  other entries has a "See" line that names that first one. Each list is in the grid's order.
+- Each number in a reference, after "See" or later in a label fits one entry, and says across or
+  down only if it has to.
+- A reference points to the same answer as it did by the old labels. It's written as the whole label
+  of a clue or blank with those letters, and is spelled out only if there's none. Which one it picks,
+  when an answer is in the grid twice, is only tested.
+- Renumbering is refused just when a reference's numbers fit no clue, or two different answers.
+- The count that's printed gives its answer's word lengths, and adds up to its letters. Dividing an
+  answer into words and letters is only tested.
 
-Checked on every run: the entries that are found for a clue spell its answer.
+It's also proved that a dry run doesn't write to any file, and that a line with an `=` after its
+number is never passed over as a "See" line.
 
-Only tested: reading the file, numbering the grid, finding answers, labeling and ordering the lines,
-the text of each line, and the report. So is that a second run changes nothing, and that a crash or
-a second run at the same time leaves the old file or the new one. Generated puzzles are put through
-changes of grid, and each result is checked by a separate reader.
+Only tested:
+- The rest of reading the file, and numbering the grid.
+- That an answer which is in the grid is found, and which clue gets an entry that two of them want.
+  The proofs alone would allow every clue to be shelved.
+- That a second run changes nothing.
+- Saving the text, and that a crash or a second run at the same time leaves the old file or the new.
+- The report, the messages and the exit codes.
+
+Generated puzzles, written in the many ways that a setter might, are put through changes of grid and
+back. A separate reader checks each result against the rules for clues above, and that nothing waits
+on the shelf while its answer is free.
