@@ -38,6 +38,16 @@ test "a reference to the end of a linked answer is pointed out" {
     .starts_with("3 across (ME): \{2} was part of RED SETTER, and now means all of it\n")
 }
 
+test "a reference to the end of a linked answer is pointed out, even if the start has its number" {
+  expect reported("CAT/O#O/WAY", "1, 1 down. a = CAT COW; 3. The \{1 down} = WAY")
+    .starts_with("3 across (WAY): \{1 down} was part of CAT COW, and now means all of it\n")
+}
+
+test "a clue isn't counted as renumbered when its label is only tidied" {
+  expect reported("CAT/O#O/WAY", each("3, 1. a = WAY COW", "3, 2 down. a = WAY TOY"))
+    .ends_with("\n0 clues renumbered, 0 references corrected")
+}
+
 test "a search that gave up isn't passed off as a missing word" {
   picture = [2, 3, 4, 5, 6, 7, 8, 9, 10, 11].map(size => "A".repeat(size)).join("#")
   expect reported(picture, "?. a = {"A".repeat(60)}B").contains("AB: gave up looking")
