@@ -1,6 +1,7 @@
 // Changes squares in generated puzzles, and has a separate reader check each new file.
 import ./layout
 import ./puzzle { Puzzle }
+import ./report
 import ./setter { Draft, Habit, Setter }
 import ./solver {
   Light, Line, Page, can_spell, count_for, height, letters_in, lights_of, look_up, spelled,
@@ -31,10 +32,19 @@ fn distinct_squares(blacks: [u8]) -> Text {
     .join("")
 }
 
+fn top_for(squares: Str) -> Text {
+  rows = List.filled_by(height, row => squares[row * width..(row + 1) * width])
+  "Grid:\n{rows.join("\n")}\n"
+}
+
+fn report_on(squares: Str, lists: Str) -> Text {
+  puzzle = Puzzle.parse(top_for(squares) + lists)
+  report.describe(puzzle, layout.renumber(puzzle))
+}
+
 // Returns the new lists.
 fn run_on(squares: Str, lists: Str) -> Text {
-  rows = List.filled_by(height, row => squares[row * width..(row + 1) * width])
-  top = "Grid:\n{rows.join("\n")}\n"
+  top = top_for(squares)
   puzzle = Puzzle.parse(top + lists)
   text = writing.file_text(puzzle, layout.renumber(puzzle))
   text.strip_prefix(top) else panic("the grid has changed")
@@ -149,6 +159,17 @@ test "with the same grid, nothing moves and no blank is added" (cells: Cells, ha
   for draft in drafts.filter(draft => draft.is_written()) {
     expect line_for(draft, page).run == draft.run
   }
+}
+
+test "with the same grid, the report has no moves, and each reference that's widened" (
+  cells: Cells,
+  habits: Habits,
+) {
+  author = Setter(lights_of(squares_of(cells)), habits)
+  remarks = report_on(squares_of(cells), author.lists())
+  expect remarks.lines().any(line => line.starts_with("0 clues renumbered"))
+  expect not remarks.contains("spread")
+  expect remarks.count("now means all of it") == author.partial_references()
 }
 
 test "putting the black squares back restores the file, if no answer has a rival" (

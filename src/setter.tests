@@ -128,6 +128,13 @@ fn Setter.draft(self, run: [Light]) -> Draft {
 
 pub fn Setter.drafts(self) -> List<Draft> { @runs.map(run => @draft(run)) }
 
+// Counts the references that name only a later light of their answer.
+pub fn Setter.partial_references(self) -> Int {
+  @runs.flat_map(run => @citations(run)).count(citation => {
+    citation.form is :light(place) and Int(place) % @cited_run(citation).size > 0
+  })
+}
+
 fn Setter.line(self, run: [Light]) -> Text {
   draft = @draft(run)
   references = @citations(run).map(citation => @reference(citation))
