@@ -18,6 +18,12 @@ pub fn Name.fits(self, entry: Entry) -> Bool {
   @number == entry.number and (@direction is none or @direction == entry.direction)
 }
 
+// Says whether two names could be for one entry, as "5" and "5 down" could.
+pub fn Name.agrees_with(self, other: Name) -> Bool {
+  @number == other.number
+    and (@direction is none or other.direction is none or @direction == other.direction)
+}
+
 pub spec fn written_name(name: Name) -> [u8] {
   match name.direction {
     none => signed_decimal(name.number)

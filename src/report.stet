@@ -13,6 +13,13 @@ fn title(clue: Clue) -> Text {
   "{names_text(label)} ({clue.answer.spelling})"
 }
 
+// A label that only gains or loses a direction still names the same entries.
+fn has_moved(before: Clue, after: Clue) -> Bool {
+  before.list != after.list
+    or before.label.size != after.label.size
+    or any at, name in before.label { not name.agrees_with(after.label[at]) }
+}
+
 fn changes(before: Clue, after: Clue) -> List<Text> {
   var remarks = List<Text>()
   if before.list is not none and after.list is none and after.is_written() {
@@ -37,7 +44,7 @@ fn widened_references(clue: Clue, clues: [Clue], numbers: OldNumbers) -> List<Te
   for reference in clue.references() {
     :by_number(names) = reference else continue
     target = clues[numbers.find(names) catch _ { panic("every reference has been followed") }]
-    if not names.any(name => name.number == target.label[0].number) {
+    if not names.any(name => name.agrees_with(target.label[0])) {
       remarks.push(
         "{reference.text()} was part of {target.answer.spelling}, and now means all of it"
       )
@@ -63,7 +70,7 @@ pub fn describe(puzzle: Puzzle, layout: Layout) -> Text {
     var remarks = List<Text>()
     if puzzle.clues.get(at) is some(before) {
       remarks += changes(before, after) + widened_references(before, puzzle.clues, numbers)
-      if after.list is not none and title(before) != title(after) { moved += 1 }
+      if after.list is not none and has_moved(before, after) { moved += 1 }
 
       new_references = after.references()
       for index, reference in before.references() {
