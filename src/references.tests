@@ -38,6 +38,25 @@ test "a label's later number goes the way that's left" {
   expect followed(square, lines, "8 across") == "1 across"
 }
 
+test "a label's later number goes the way of its See line" {
+  lines = "7, 8. a = WAY COW; 8. See 9; Down:; 8. See 7; 9, 8. b = TOY CAT"
+  expect followed(square, lines, "8 down") == "3, 1 down"
+  expect followed(square, lines, "8 across") == "2, 1 across"
+}
+
+test "an entry with no line isn't taken for the one that goes the other way" {
+  expect followed(square, "7, 8. a = WAY COW; Down:; 8. See 7", "8 across") fails Mistake {
+    line: 10,
+    problem: :unknown_reference(_),
+  }
+}
+
+test "a number that's only on a See line still belongs to its answer" {
+  lines = "7. a = WAY COW; 8. b = CAT; Down:; 8. See 7"
+  expect followed(square, lines, "8") fails Mistake { line: 11, problem: :ambiguous_reference(_) }
+  expect followed(square, lines, "8 down") == "3, 1 down"
+}
+
 test "a reference to a shelved answer waits for it, whatever takes its number" {
   shelved = renumbered("COW#DOG", "1. Pet = CAT; 2. Chases \{1} = DOG")
   expect shelved == "1. (3) = COW; 2. Chases \{CAT} (3) = DOG; Shelf:; ?. Pet (3) = CAT"
