@@ -1,8 +1,9 @@
 // Changes squares in generated puzzles, and has a separate reader check each new file.
 import ./layout
+import ./mistake { Mistake }
 import ./puzzle { Puzzle }
 import ./report
-import ./setter { Draft, Habit, Setter }
+import ./setter { Draft, Habit, Setter, Shortcut }
 import ./solver {
   Light, Line, Page, can_spell, count_for, height, letters_in, lights_of, look_up, spelled,
   split_references, width,
@@ -190,4 +191,33 @@ test "putting the black squares back restores the file, if no answer has a rival
   }
 
   expect run_on(distinct_squares(blacks), lists) == tidy
+}
+
+test "a number means the answer that had its light, and is refused unless there's just one" (
+  cells: Cells,
+  habits: Habits,
+  shortcuts: [Shortcut; 8],
+) {
+  lights = lights_of(squares_of(cells))
+  (lists, drafts) = Setter(lights, habits).rough_lists(shortcuts)
+  has_way = each(true, false)
+
+  // With no answer left in the grid, each reference is spelled out.
+  all_black = "#".repeat(width * height)
+  for light in lights {
+    name = if has_way { "{light.number} {light.way}" } else { "{light.number}" }
+    with_reference = "{lists}Shelf:\n?. \{{name}} = ZZZ\n"
+    meant = drafts.filter(draft => {
+      draft.run.any(own => if has_way { own == light } else { own.number == light.number })
+    })
+
+    if Set.of(meant.map(draft => letters_in(draft.answer))).keys() is [letters] {
+      expect letters_in(split_references(run_on(all_black, with_reference)).1[0]) == letters
+    } else {
+      expect run_on(all_black, with_reference) fails Mistake {
+        problem: :unknown_reference(_) | :ambiguous_reference(_),
+        ..,
+      }
+    }
+  }
 }

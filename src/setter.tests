@@ -57,9 +57,11 @@ pub fn Setter.new(lights: [Light], habits: [Habit]) -> Setter {
   Setter { lights, habits, runs }
 }
 
-fn Setter.habit(self, light: Light) -> Habit {
-  @habits[(@lights.find(light) else panic("it's in the grid")) % @habits.size]
+fn Setter.position(self, light: Light) -> Size {
+  @lights.find(light) else panic("it's in the grid")
 }
+
+fn Setter.habit(self, light: Light) -> Habit { @habits[@position(light) % @habits.size] }
 
 fn name_of(light: Light, style: Style, may_be_bare: Bool) -> Text {
   if style == :bare and may_be_bare { return "{light.number}" }
@@ -148,6 +150,34 @@ fn Setter.line(self, run: [Light]) -> Text {
   line.add(" = {draft.answer}")
   if draft.note is some(note) { line.add(" //{note}") }
   line
+}
+
+// How much a label says of a later light, and whether a first light's answer has any lines yet.
+type Mention = in_full | number_only | left_out
+pub data Shortcut { mention: Mention, is_listed: Bool }
+
+// Writes an unfinished file, whose labels rely on its "See" lines. Returns it with the answers that
+// it has.
+pub fn Setter.rough_lists(self, shortcuts: [Shortcut]) -> (Text, List<Draft>) {
+  var lists = "", drafts = List<Draft>()
+  for run in @runs {
+    chosen = run.map(light => shortcuts[@position(light) % shortcuts.size])
+    if not chosen[0].is_listed { continue }
+
+    var label = "{run[0].number}"
+    first = name_of(run[0], @habit(run[0]).style, not run[0].shares_number(@lights))
+    for at in 1..run.size {
+      lists.add("{run[at].way}:\n{run[at].number}. See {first}\n")
+      if chosen[at].mention != :left_out {
+        label.add(", {name_of(run[at], :bare, chosen[at].mention == :number_only)}")
+      }
+    }
+
+    lists.add("{run[0].way}:\n{label}. Clue = {@answer(run)}\n")
+    drafts.push(@draft(run))
+  }
+
+  (lists, drafts)
 }
 
 pub fn Setter.lists(self) -> Text {
