@@ -26,8 +26,8 @@
 - Each search for one answer stops after 10,000 steps, which only a huge or very repetitive grid reaches. The clue is then shelved, and the report says that the search gave up.
 - The last brackets before the answer are its count if they hold only numbers of one or two digits, with or without "words", or if they're already the right count. Others, such as (1984), are wording.
 - A reference to a linked answer is written with all its numbers. One that named only a later entry is pointed out in the report.
-- The 12 in a label such as `5, 12` goes whichever way no other label's 12 does. The list that `12. See 5` is in isn't looked at.
-- A reference whose number is on no clue's line, or fits two different answers, is a mistake in the file. So is a brace that isn't part of a reference.
+- `12. See 5` under Down makes 12 down one of clue 5's old numbers, unless another label has it, or the line could belong to two clues. With no such line, the 12 in `5, 12` goes whichever way no other label's 12 does.
+- A reference whose numbers fit no clue, or two different answers, is a mistake in the file, and their order doesn't settle it. So is a brace that isn't part of a reference.
 - A line such as `12. See 5`, with no answer, isn't a written clue. Those lines are dropped and made afresh.
 - Blank lines and spacing around a clue's parts are tidied, and an empty list's heading is left out. The lists' lines end as the file's first line does, with LF or CR LF, and a byte-order mark is kept.
 - A note starts at the first `//` after the line's first `=`, so wording can't have a `//` after an `=`.

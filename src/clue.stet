@@ -18,6 +18,12 @@ pub data Clue {
   note: Text?,
 }
 
+// A line such as "12. See 5".
+pub data Pointer { from: Name, to: Name }
+
+// "?. See 5" is a pointer from nowhere.
+pub type Line = clue(Clue) | pointer(Pointer?)
+
 pub fn Clue.is_blank(self) -> Bool { @wording.is_empty() }
 
 // Only a blank with no note can be dropped without losing some of the setter's work.
@@ -96,27 +102,30 @@ fn split_note(text: Str) -> (Str, Str?) {
   (text[..equals_at + before.size], note)
 }
 
-fn is_pointer(text: Str) -> Bool {
+// Returns the first name after "See", if the text has nothing but names there.
+fn parse_see(text: Str) -> Name? {
   lowered = unicode.trim(text).lower_ascii()
-  lowered.strip_prefix("see ") is some(names)
-    and parse_names(names.trim_prefix("\{").trim_suffix("}")) is not none
+  marked = try lowered.strip_prefix("see ")
+  names = try parse_names(marked.trim_prefix("\{").trim_suffix("}"))
+  names[0]
 }
 
-// Returns none for a line such as "12. See 5", which only repeats what another line's label says.
-pub fn Clue.parse(text: Str, line: Int, list: Direction?) -> Clue? {
+pub fn Line.parse(text: Str, line: Int, list: Direction?) -> Line {
   // A line with an answer is read or refused, and never passed over.
-  claim if succeeds and text.cut('.') is (_, some(rest)) and rest.has('=') { result is not none }
+  claim if succeeds and text.cut('.') is (_, some(rest)) and rest.has('=') { result is :clue(_) }
 
   (numbers, some(rest)) = text.cut('.') else fail Problem.no_label
   label = parse_label(numbers, list) else fail Problem.no_label
-  if not rest.has('=') and is_pointer(rest) { return none }
+  if not rest.has('=') and parse_see(rest) is some(to) {
+    return :pointer(label.first().map(from => Pointer { from, to }))
+  }
 
   (body, note) = split_note(rest.trim_end())
   (surface, some(padded)) = body.cut_last('=') else fail Problem.no_answer
   spelling = unicode.trim(padded)
   answer = Answer.parse(spelling) else fail Problem.bad_answer(spelling)
   (wording, count) = split_count(unicode.trim(surface), answer)
-  Clue { line, list, label, wording: parse_wording(wording), count, answer, note }
+  :clue(Clue { line, list, label, wording: parse_wording(wording), count, answer, note })
 }
 
 spec fn written_piece(piece: Piece) -> [u8] {

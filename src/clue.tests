@@ -1,5 +1,6 @@
 fn parsed(text: Str) -> Clue {
-  Clue.parse(text, 1, :across) else panic("it's only a pointer")
+  :clue(clue) = Line.parse(text, 1, :across) else panic("it's only a pointer")
+  clue
 }
 
 fn tidied(text: Str) -> Text { parsed(text).text() }
@@ -39,7 +40,7 @@ test "a very long answer's count isn't added twice" {
 }
 
 test "a pointer isn't a clue" {
-  expect Clue.parse(each("12. See 5", "12. see 5 down", "12. See \{5}"), 1, :down) is none
+  expect Line.parse(each("12. See 5", "12. see 5 down", "12. See \{5}"), 1, :down) is :pointer(_)
 }
 
 test "a clue that starts like a pointer is kept" {

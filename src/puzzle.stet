@@ -1,8 +1,9 @@
 // Reads a clue file: any text, then the grid, and then the lists of clues.
 import unicode
-import ./clue { Clue }
+import ./clue { Clue, Line, Pointer }
 import ./grid { Direction, Grid, Square }
 import ./mistake { Mistake, Problem }
+import ./pointers { complete_labels }
 
 pub data Puzzle {
   top: Text,  // The lines down to the grid's last row, which are never changed.
@@ -50,7 +51,8 @@ fn parse_row(line: Str, rows_above: [List<Square>]) -> List<Square> {
 
 pub fn Puzzle.parse(text: Str) -> Puzzle {
   lines = text.lines()
-  var section: Section? = none, rows = List<List<Square>>(), top_size = 0, clues = List<Clue>()
+  var section: Section? = none, rows = List<List<Square>>(), top_size = 0
+  var clues = List<Clue>(), pointers = List<Pointer>()
   for index, line in lines {
     if unicode.trim(line).is_empty() { continue }
     {
@@ -61,7 +63,11 @@ pub fn Puzzle.parse(text: Str) -> Puzzle {
         rows.push(parse_row(line, rows))
         top_size = index + 1
       } else if section is some(list) {
-        if Clue.parse(line, index + 1, direction_of(list)) is some(clue) { clues.push(clue) }
+        match Line.parse(line, index + 1, direction_of(list)) {
+          :clue(clue) => clues.push(clue)
+          :pointer(some(pointer)) => pointers.push(pointer)
+          :pointer(none) => {}
+        }
       }
     } catch problem {
       fail Mistake { line: index + 1, problem }
@@ -69,6 +75,8 @@ pub fn Puzzle.parse(text: Str) -> Puzzle {
   }
 
   if rows.is_empty() { fail Mistake { line: max(lines.size, 1), problem: :no_grid } }
+
+  complete_labels(edit clues, pointers)
 
   line_ending = if text.cut('\n').0.ends_with("\r") { "\r\n" } else { "\n" }
 
