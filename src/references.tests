@@ -75,6 +75,10 @@ test "a reference stays with its own clue when the word is in the grid twice" {
   expect followed("CAT#CAT", "8. a = CAT; 9. b = CAT", "9") == "2"
 }
 
+test "an answer in braces isn't taken for another with the same letters" {
+  expect followed("RESIGN#RESIGN", "1. Quit = RESIGN; 2. Renew = RE-SIGN", "RE-SIGN") == "2"
+}
+
 test "a reference to a spare clue goes to the one that's in use" {
   expect followed("CAT", "8. a = CAT; 9. b = CAT", "9") == "1"
 }
