@@ -150,9 +150,22 @@ pub fn NewNumbers.new(clues: [Clue]) -> NewNumbers {
   NewNumbers { clues, in_grid }
 }
 
+// RE-SIGN isn't taken for RESIGN while it has a label of its own.
+spec fn keeps_words(reference: Reference, answer: Answer, clues: [Clue]) -> Bool {
+  (every clue in clues { clue.label.size == 0 or not has_words(clue, answer) })
+    or any clue in clues {
+      reference == :by_number(clue.label) and has_words(clue, answer)
+    }
+}
+
+spec fn has_words(clue: Clue, answer: Answer) -> Bool {
+  clue.answer.letters == answer.letters and clue.answer.words == answer.words
+}
+
 // An answer that isn't in the grid has no number, so it's spelled out until it comes back.
 fn NewNumbers.of_answer(self, answer: Answer) -> Reference {
   claim points_to(result, answer.letters, @clues)
+  claim keeps_words(result, answer, @clues)
 
   at = @in_grid.get(answer.letters) else return :by_answer(answer)
   :by_number(@clues[at].label)
@@ -163,6 +176,7 @@ fn NewNumbers.of_clue(self, at: Size) -> Reference {
   require at < @clues.size
 
   claim points_to(result, @clues[at].answer.letters, @clues)
+  claim keeps_words(result, @clues[at].answer, @clues)
   claim @clues[at].label.is_empty() or result == :by_number(@clues[at].label)
 
   clue = @clues[at]
@@ -191,6 +205,7 @@ pub fn follow(reference: Reference, before: OldNumbers, after: NewNumbers) -> Re
     and every at, clue in before.clues { after.clues[at].answer == clue.answer }
 
   claim if succeeds { keeps_answer(reference, result, before.clues, after.clues) }
+  claim if succeeds and reference is :by_answer(answer) { keeps_words(result, answer, after.clues) }
   claim fails == (reference is :by_number(names) and is_unclear(names, before.clues))
 
   match reference {
