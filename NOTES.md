@@ -31,3 +31,4 @@
 - A line such as `12. See 5`, with no answer, isn't a written clue. Those lines are dropped and made afresh.
 - Blank lines and spacing around a clue's parts are tidied, and an empty list's heading is left out. The lists' lines end as the file's first line does, with LF or CR LF, and a byte-order mark is kept.
 - A note starts at the first `//` after the line's first `=`, so wording can't have a `//` after an `=`.
+- If two answers have the same letters, as RESIGN and RE-SIGN do, an answer in braces goes to the one with its word breaks.

@@ -116,11 +116,15 @@ pub fn OldNumbers.find(self, names: [Name]) -> Size {
   first
 }
 
-pub type NewNumbers { pub readonly clues: [Clue], in_grid: Map<List<Char>, Size> }
-  claim every letters, at in @in_grid {
-    at < @clues.size and @clues[at].answer.letters == letters and not @clues[at].label.is_empty()
+pub type NewNumbers { pub readonly clues: [Clue], in_grid: Map<List<Char>, List<Size>> }
+  claim every letters, listed in @in_grid {
+    listed.size > 0 and every at in listed {
+      at < @clues.size and @clues[at].answer.letters == letters and not @clues[at].label.is_empty()
+    }
   }
-  claim every clue in @clues { clue.label.is_empty() or @in_grid.has(clue.answer.letters) }
+  claim every at, clue in @clues {
+    clue.label.is_empty() or (@in_grid.get(clue.answer.letters) is some(listed) and listed.has(at))
+  }
 
 // The reference is the label of a clue with these letters. Only if there's no such label does it
 // spell them out.
@@ -140,11 +144,9 @@ pub spec fn points_to(reference: Reference, letters: [Char], clues: [Clue]) -> B
 pub fn NewNumbers.new(clues: [Clue]) -> NewNumbers {
   claim result.clues == clues
 
-  var in_grid = Map<List<Char>, Size>()
+  var in_grid = Map<List<Char>, List<Size>>()
   for at, clue in clues {
-    if not clue.label.is_empty() and not in_grid.has(clue.answer.letters) {
-      in_grid[clue.answer.letters] = at
-    }
+    if not clue.label.is_empty() { in_grid.get_or_insert(clue.answer.letters, []).push(at) }
   }
 
   NewNumbers { clues, in_grid }
@@ -167,7 +169,8 @@ fn NewNumbers.of_answer(self, answer: Answer) -> Reference {
   claim points_to(result, answer.letters, @clues)
   claim keeps_words(result, answer, @clues)
 
-  at = @in_grid.get(answer.letters) else return :by_answer(answer)
+  listed = @in_grid.get(answer.letters) else return :by_answer(answer)
+  at = listed.first_where(other => @clues[other].answer.words == answer.words) else listed[0]
   :by_number(@clues[at].label)
 }
 
