@@ -24,6 +24,14 @@ test "one entry is best, and then breaks between words" {
   expect places("REDS#ETTER#RED#SETTER", "?. a = RED SETTER") == "3, 4"
 }
 
+test "a long first entry isn't worth a break inside a later word" {
+  expect places("REDHOT#PO#KER#RED#HOTPOKER", "?. a = RED HOT POKER") == "4, 5"
+}
+
+test "a word that has gone isn't pieced together from a linked answer's entries" {
+  expect places("CAR#PET#SHOP", "5. a = CARPET; 7, 8. b = PET SHOP") == "-; 2, 3"
+}
+
 test "a start that leads nowhere is given up" {
   expect places("CARP#CAR#PET", "?. a = CARPET") == "2, 3"
 }
