@@ -137,3 +137,24 @@ test "a listed clue is only left out if there's no way to add it" (words: Words,
   expect can_spell(placed, entries)
   for answer in left_out { expect not can_spell(placed + [answer], entries) }
 }
+
+test "an answer that fits between its words is split there, and isn't lost to a word's pieces" (
+  parts: [(Word, Word?); 2],
+  others: Words,
+) {
+  phrases = parts.map(((first, second)) => "{first.text} {second?.text else ""}")
+  picture = "{others.map(word => word.text).join("#")}#CC#{phrases.join("#").replace(" ", "")}"
+  line = "?. a = {phrases.join(" ")}"
+  puzzle = puzzle_of(picture, line)
+
+  // Each entry has to use up whole words.
+  var words_left = phrases.join(" ").words().map(word => word.size)
+  for entry in place(puzzle.grid, puzzle.clues).seating.runs[0] {
+    var room = puzzle.grid.entries[entry].word.letters.size
+    while room > 0 { room -= words_left.remove(0) }
+    expect room == 0
+  }
+
+  expect words_left.is_empty()
+  expect not places(picture, "?. b = CC{phrases[0].replace(" ", "")}; {line}").ends_with("-")
+}
