@@ -18,10 +18,10 @@
 ## Other rules
 - An entry is two or more white squares in a row. A grid needn't be square or symmetrical.
 - Answers match the grid whatever their case, Latin accents and punctuation. Apostrophes and full stops aren't counted, and an answer can't hold digits.
-- When clues want the same entry, listed clues choose first, then shelved ones, then blanks with notes (listed before shelved), then other blanks. Among each of those, a clue that still fits its numbers stays, then whole entries are taken, and then answers are spread. Ties go by the order in the file.
+- When clues want the same entry, listed clues choose first, then shelved ones, then blanks with notes (listed before shelved), then other blanks. Among each of those, a clue that still fits its numbers stays, then whole entries are taken, then answers are split between words, and then inside them. Ties go by the order in the file.
 - A listed clue is only shelved if it can't be added however the other listed clues are split. Nothing moves to make room for a shelved clue.
 - A shelved clue comes back whenever its answer's entries have only blanks, even if it was shelved by hand. So does a shelved blank with a note, if those blanks have none.
-- An answer can be split inside a word, as CARPET is over CAR and PET, though a split between words is tried first. The report points out each new split.
+- An answer can be split inside a word, as CARPET is over CAR and PET. The report points out a spread answer whose number of entries has changed.
 - A blank whose answer has gone is dropped, unless it has a note. A blank is only spread over entries if it has a note, several words or several numbers.
 - Each search for one answer stops after 10,000 steps, which only a huge or very repetitive grid reaches. The clue is then shelved, and the report says that the search gave up.
 - The last brackets before the answer are its count if they hold only numbers of one or two digits, with or without "words", or if they're already the right count. Others, such as (1984), are wording.

@@ -21,14 +21,15 @@ fn rank_of(clue: Clue) -> Rank {
 
 // All the clues of one rank try each of these before any tries the next. The label comes first so
 // that a second run moves nothing.
-type Attempt = as_labeled | one_entry | several_entries | moving_others
+type Attempt = as_labeled | one_entry | between_words | inside_words | moving_others
 
 fn may_try(clue: Clue, attempt: Attempt) -> Bool {
   match attempt {
     :as_labeled => not clue.label.is_empty()
     :one_entry => true
+    :between_words => clue.answer.words.size > 1
     // When an untouched blank's word is cut in two, the halves are new words.
-    :several_entries => clue.is_written() or clue.answer.words.size > 1 or clue.label.size > 1
+    :inside_words => clue.is_written() or clue.answer.words.size > 1 or clue.label.size > 1
     :moving_others => rank_of(clue) == :listed
   }
 }
@@ -72,7 +73,7 @@ pub spec fn spells_answers(seating: Seating, grid: Grid, clues: [Clue]) -> Bool 
 
 // Returns where an entry that begins at `start` might end in the answer, best first: between words
 // before inside one, and then the longest.
-fn possible_ends(answer: Answer, start: Size, longest_word: Size) -> List<Size> {
+fn possible_ends(answer: Answer, start: Size, longest_word: Size, attempt: Attempt) -> List<Size> {
   var word_ends = Set<Int>(), letters_so_far = 0
   for word in answer.words {
     letters_so_far += word.size
@@ -81,6 +82,7 @@ fn possible_ends(answer: Answer, start: Size, longest_word: Size) -> List<Size> 
 
   var ends = List<Size>()
   for end in reverse start + 1..=min(answer.letters.size, start + longest_word) { ends.push(end) }
+  if attempt == :between_words { ends.retain(end => word_ends.has(end)) }
   ends.sorted_by(end => not word_ends.has(end))
 }
 
@@ -138,7 +140,7 @@ fn Search.extend(edit self, clue: Size, edit run: Run, start: Size) -> Bool {
   // allow(slow-guard): checking the spelling costs one pass over an answer.
   if start == answer.letters.size { return @settle(clue, run) }
 
-  for end in possible_ends(answer, start, @longest_word) {
+  for end in possible_ends(answer, start, @longest_word, @attempt) {
     for entry in @candidates(@clues[clue], run, start, end) {
       if @steps_left == 0 { return false }
       @steps_left -= 1
