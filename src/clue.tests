@@ -29,6 +29,16 @@ test "a wrong or missing count is corrected" {
   expect tidied("1. Dog {count} = RED SETTER") == "1. Dog (3,6) = RED SETTER"
 }
 
+test "a count is corrected however it was typed" {
+  count = each("(4\u{2011}4)", "(4,\u{a0}4)", "(8, two words)", "(8, 2 Words )", "(8, hyphenated)")
+  expect tidied("1. Dog {count} = RED SETTER") == "1. Dog (3,6) = RED SETTER"
+}
+
+test "brackets with a nought aren't a count" {
+  expect tidied("1. (1-0) = ONE NIL") == "1. (1-0) (3,3) = ONE NIL"
+  expect tidied("1. Duck (0) = LOVE") == "1. Duck (0) (4) = LOVE"
+}
+
 test "other brackets are kept as wording" {
   brackets = each("(1984)", "(007)", "(anag)", "()", "(-)", "(words)")
   expect tidied("1. Book {brackets} = NOVEL") == "1. Book {brackets} (5) = NOVEL"
