@@ -114,3 +114,24 @@ test "wording is written just as it was read" (fragments: List<Fragment>) {
   line = "1. {wording.trim()} (3) = CAT"
   if not wording.is_blank() { expect tidied(line) == line }
 }
+
+type WordSize = Int where 1 <= it <= 99
+
+test "a count may have any mark that splits an answer, but no word without letters" (
+  first: WordSize,
+  second: WordSize,
+) {
+  remark = each("", ", 2 words", ", Two Words ", ", 2 wds.", ", hyphenated")
+  for mark in word_breaks {
+    expect tidied("1. Pet ({first}{mark}{second}{remark}) = CAT") == "1. Pet (3) = CAT"
+    for brackets in ["({first}{mark}0{remark})", "(0{mark}{second}{remark})"] {
+      expect tidied("1. {brackets} = CAT") == "1. {brackets} (3) = CAT"
+    }
+  }
+}
+
+// These come from asking Answer.parse, so they keep up with it.
+const word_breaks: List<Char> = List
+  .filled_by(0x3001, code => code)
+  .filter_map(code => Char.of(u32(code)))
+  .filter(c => Answer.parse("A{c}B")?.words.size == 2)
