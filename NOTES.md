@@ -24,7 +24,7 @@
 - An answer can be split inside a word, as CARPET is over CAR and PET. The report points out a spread answer whose number of entries has changed.
 - A blank whose answer has gone is dropped, unless it has a note. A blank is only spread over entries if it has a note, several words or several numbers.
 - Each search for one answer stops after 10,000 steps, which only a huge or very repetitive grid reaches. The clue is then shelved, and the report says that the search gave up.
-- The last brackets before the answer are its count if they hold only numbers of one or two digits, with or without "words", or if they're already the right count. Others, such as (1984), are wording.
+- The last brackets before the answer are its count if they hold only numbers from 1 to 99, perhaps followed by "2 words", "two wds" or "hyphenated", or if they're already the right count. Others, such as (1984) and (1-0), are wording.
 - A reference to a linked answer is written with all its numbers. One that named only a later entry is pointed out in the report.
 - `12. See 5` under Down makes 12 down one of clue 5's old numbers, unless another label has it, or the line could belong to two clues. With no such line, the 12 in `5, 12` goes whichever way no other label's 12 does.
 - A reference whose numbers fit no clue, or two different answers, is a mistake in the file, and their order doesn't settle it. So is a brace that isn't part of a reference.

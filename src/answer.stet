@@ -21,6 +21,10 @@ pub type Answer {
   // Every word but the first has a mark before it, so no two numbers run together.
   claim every at, word in @words { (word.gap == :start) == (at == 0) }
 
+pub fn is_hyphen(c: Char) -> Bool { c is '-' | '‐' | '‑' | '–' }
+
+pub fn is_apostrophe(c: Char) -> Bool { c is '\'' | '‘' | '’' }
+
 // Returns a letter as it's compared: in capitals, and without its accent if it's Latin, since
 // CAFÉ goes in a grid as CAFE.
 fn grid_letter(letter: Char) -> Char {
@@ -41,11 +45,11 @@ pub fn Answer.parse(spelling: Str) -> Answer? {
       } else {
         words[words.size - 1].size += 1
       }
-    } else if c is '-' | '‐' | '‑' | '–' {
+    } else if is_hyphen(c) {
       if not words.is_empty() { gap = :hyphen }
     } else if c == ',' or c.is_space() {
       if gap is none { gap = :space }
-    } else if c is not '\'' | '‘' | '’' | '"' | '.' | '!' | '?' | ':' {
+    } else if not is_apostrophe(c) and c is not '"' | '.' | '!' | '?' | ':' {
       return none
     }
   }

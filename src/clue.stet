@@ -1,6 +1,6 @@
 // One line of a clue list, such as `5, 12 down. Dog after {3} (3,6) = RED SETTER // a note`.
 import unicode
-import ./answer { Answer, written_count }
+import ./answer { Answer, is_apostrophe, is_hyphen, written_count }
 import ./grid { Direction, Name, names_text, written_names }
 import ./mistake { Problem }
 
@@ -79,12 +79,31 @@ fn parse_wording(text: Str) -> List<Piece> {
   }
 }
 
-// Brackets such as (1984) and (007) are part of the wording, which mustn't be lost.
+fn is_count_mark(c: Char) -> Bool {
+  c is ',' | '.' or c.is_space() or is_hyphen(c) or is_apostrophe(c)
+}
+
+const number_words = ["two", "three", "four", "five", "six", "seven", "eight", "nine", "ten"]
+
+// Drops what may follow a count's numbers, as in "9, two words" or "9, hyphenated".
+fn without_remarks(count: Str) -> Str {
+  unhyphenated = unicode.trim(count).trim_suffix("hyphenated")
+  rest = unicode.trim_where(unhyphenated, is_count_mark)
+  before = (rest.strip_suffix("words") else rest.strip_suffix("wds")) else return rest
+  for number in number_words {
+    if unicode.trim(before).strip_suffix(number) is some(sizes) { return sizes }
+  }
+
+  before
+}
+
+// Brackets such as (1984), (007) and (1-0) are part of the wording, which mustn't be lost.
 fn looks_like_count(text: Str) -> Bool {
-  sizes = unicode
-    .split_where(text.trim_suffix("words"), c => c is ',' | '-' | '–' | '.' | '\'' | '’' | ' ')
-    .filter(size => not size.is_empty())
-  not sizes.is_empty() and sizes.all(size => size.size <= 2 and size.parse_digits(10) is not none)
+  lowered = text.lower_ascii()
+  sizes =
+    unicode.split_where(without_remarks(lowered), is_count_mark).filter(size => not size.is_empty())
+  not sizes.is_empty()
+    and sizes.all(size => size.size <= 2 and size.parse_digits(10) is some(1..=99))
 }
 
 fn split_count(text: Str, answer: Answer) -> (Str, Str?) {
