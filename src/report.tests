@@ -23,6 +23,13 @@ test "moves to and from the shelf are reported, with the references that they br
       """
 }
 
+test "brackets that are overwritten are quoted, even if they were the whole clue" {
+  expect reported("ADULT", "1. {each("Rated ", "")}(18) = ADULT")
+    .starts_with("1 across (ADULT): count changed from (18) to (5)\n")
+  expect reported("CAT", "1. (18) = ADULT")
+    .starts_with("ADULT: dropped, since (18) was read as its count\n")
+}
+
 test "only the references that change are counted" {
   expect reported("CAT#DOG", "1. \{1}, \{2}, \{DOG} = CAT; 2. a = DOG")
     == "0 clues renumbered, 1 reference corrected"
