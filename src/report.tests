@@ -1,4 +1,4 @@
-import ./helpers { puzzle_of }
+import ./helpers { puzzle_of, renumbered }
 import ./layout { renumber }
 
 fn reported(picture: Str, lines: Str) -> Text {
@@ -58,4 +58,12 @@ test "a clue isn't counted as renumbered when its label is only tidied" {
 test "a search that gave up isn't passed off as a missing word" {
   picture = [2, 3, 4, 5, 6, 7, 8, 9, 10, 11].map(size => "A".repeat(size)).join("#")
   expect reported(picture, "?. a = {"A".repeat(60)}B").contains("AB: gave up looking")
+}
+
+test "a line's last brackets always end up in the new file or the report" (number: u8) {
+  (picture, list) = (each("ADULT", "CAT"), each("", "Shelf:; "))
+  line = "{list}1. {each("", "Rated ")}({number}) = ADULT{each("", " // a")}"
+  if number != 5 {
+    expect (renumbered(picture, line) + reported(picture, line)).contains("({number})")
+  }
 }
