@@ -31,8 +31,13 @@ fn changes(before: Clue, after: Clue) -> List<Text> {
     remarks.push("now spread over {after.label.size} entries")
   }
 
-  if after.is_written() and before.count is some(count) and count != after.answer.count() {
-    remarks.push("count changed from ({count}) to ({after.answer.count()})")
+  // What looks like a blank with the wrong count may have been a whole clue, such as "(18)".
+  if before.count is some(count) and count != after.answer.count() {
+    if after.is_written() or after.list is not none {
+      remarks.push("count changed from ({count}) to ({after.answer.count()})")
+    } else {
+      remarks.push("dropped, since ({count}) was read as its count")
+    }
   }
 
   remarks
