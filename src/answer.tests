@@ -22,6 +22,15 @@ test "case and Latin accents don't matter to the grid" {
   expect letters_of("чай") == "ЧАЙ".char_list()
 }
 
+test "a stroke through a letter doesn't matter either" {
+  expect letters_of("Łódź") == "LODZ".char_list()
+  expect letters_of("Smørrebrød") == "SMORREBROD".char_list()
+}
+
+test "an apostrophe isn't counted, even if Unicode calls it a letter" {
+  expect count_of(each("O\u{2bc}CLOCK", "Hawai\u{2bb}i")) == "6"
+}
+
 test "what can't go in a grid isn't an answer" {
   expect Answer.parse(each("", " - ", "R2D2", "R&B", "CAT (anag)")) is none
 }
