@@ -44,3 +44,30 @@ test "a mistake is reported with its line" {
     problem: :no_answer,
   }
 }
+
+// What she might paste from a dictionary, and what she'd put in the grid for it.
+table Pasted | text: Str        | squares: Str {
+  plain      | "Aa"             | "AA"
+  accents    | "éÑçůőș"         | "ENCUOS"
+  combining  | "e\u{301}"       | "E"
+  strokes    | "øØłŁđĐħĦŧŦ"     | "OOLLDDHHTT"
+  both       | "ǿ"              | "O"
+  quotes     | "'‘’"            | ""
+  modifiers  | "\u{2bb}\u{2bc}" | ""
+}
+
+test "a pasted answer matches its squares, and is counted by them" (pieces: List<Pasted>) {
+  squares = "AB" + pieces.map(piece => piece.squares).join("")
+  spelling = "AB" + pieces.map(piece => piece.text).join("")
+  puzzle = Puzzle.parse("Grid:\n{squares}\nAcross:\n1. a = {spelling}")
+  expect puzzle.clues[0].answer.letters == puzzle.grid.entries[0].word.letters
+  expect puzzle.clues[0].answer.count() == "{squares.size}"
+}
+
+test "whatever is accepted as a white square is one letter of its entry" {
+  for code in 0..0x3000 {
+    c = Char.of(u32(code)) else continue
+    puzzle = Puzzle.parse("Grid:\n{c}{c}") catch _ { continue }
+    for entry in puzzle.grid.entries { expect entry.word.count() == "2" }
+  }
+}
