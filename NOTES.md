@@ -17,7 +17,7 @@
 
 ## Other rules
 - An entry is two or more white squares in a row. A grid needn't be square or symmetrical.
-- Answers match the grid whatever their case, Latin accents and punctuation. Apostrophes and full stops aren't counted, and an answer can't hold digits.
+- Answers match the grid whatever their case, Latin accents (Ø is O) and punctuation. Apostrophes and `" . ! ? :` aren't counted, and a comma splits words. An answer can't hold digits or other marks.
 - When clues want the same entry, listed clues choose first, then shelved ones, then blanks with notes (listed before shelved), then other blanks. Among each of those, a clue that still fits its numbers stays, then whole entries are taken, then answers are split between words, and then inside them. Ties go by the order in the file.
 - A listed clue is only shelved if it can't be added however the other listed clues are split. Nothing moves to make room for a shelved clue.
 - A shelved clue comes back whenever its answer's entries have only blanks, even if it was shelved by hand. So does a shelved blank with a note, if those blanks have none.

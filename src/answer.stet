@@ -23,13 +23,29 @@ pub type Answer {
 
 pub fn is_hyphen(c: Char) -> Bool { c is '-' | '‐' | '‑' | '–' }
 
-pub fn is_apostrophe(c: Char) -> Bool { c is '\'' | '‘' | '’' }
+pub fn is_apostrophe(c: Char) -> Bool { c is '\'' | '‘' | '’' | '\u{2bb}' | '\u{2bc}' }
+
+// Unicode classes two of the apostrophes as letters, but they take no square.
+pub fn is_letter(c: Char) -> Bool { unicode.is_letter(c) and not is_apostrophe(c) }
+
+// NFD splits off every accent but a stroke.
+fn without_stroke(capital: Char) -> Char {
+  match capital {
+    'Ø' => 'O'
+    'Ł' => 'L'
+    'Đ' => 'D'
+    'Ħ' => 'H'
+    'Ŧ' => 'T'
+    else => capital
+  }
+}
 
 // Returns a letter as it's compared: in capitals, and without its accent if it's Latin, since
 // CAFÉ goes in a grid as CAFE.
 fn grid_letter(letter: Char) -> Char {
   is_latin = unicode.script(letter) == :latin
-  unicode.upper_char(if is_latin { unicode.nfd("{letter}").char_list()[0] } else { letter })
+  base = if is_latin { unicode.nfd("{letter}").char_list()[0] } else { letter }
+  without_stroke(unicode.upper_char(base))
 }
 
 // Returns none if the text has no letters, or has something that can't go in a grid.
@@ -38,7 +54,7 @@ pub fn Answer.parse(spelling: Str) -> Answer? {
   for c in unicode.nfc(spelling).chars {
     invariant (gap == :start) == words.is_empty()
 
-    if unicode.is_letter(c) {
+    if is_letter(c) {
       letters.push(grid_letter(c))
       if gap.take() is some(before) {
         words.push(Word { gap: before, size: 1 })

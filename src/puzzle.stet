@@ -1,5 +1,6 @@
 // Reads a clue file: any text, then the grid, and then the lists of clues.
 import unicode
+import ./answer
 import ./clue { Clue, Line, Pointer }
 import ./grid { Direction, Grid, Square }
 import ./mistake { Mistake, Problem }
@@ -35,7 +36,7 @@ fn parse_row(line: Str, rows_above: [List<Square>]) -> List<Square> {
   for c in unicode.nfc(line).chars {
     if c == '#' {
       row.push(none)
-    } else if unicode.is_letter(c) {
+    } else if answer.is_letter(c) {
       row.push(c)
     } else if not c.is_space() {
       fail Problem.bad_square(c)
