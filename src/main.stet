@@ -60,6 +60,8 @@ fn run(options: Options) {
 }
 
 fn main() -> u8 {
+  claim never uses files except [run]
+
   options = cli.read<Options>("renumber") catch e { return cli.report(e) }
   run(options) catch e {
     match e {
