@@ -5,6 +5,12 @@
 - When a count and its answer disagree about word breaks, as in `(3,6) = REDSETTER`, which is right? For now the answer is, so the count becomes `(9)`.
 - Can a reference mean one entry of a linked answer? For now it always means the whole answer.
 - Should a listed clue move to let a shelved one back? For now it doesn't, so if an answer can be split in two ways, putting the old grid back may leave another on the shelf.
+- Should wording be able to have `//` after an `=`? For now `E = mc // squared (6) = ENERGY` is a clue for MC with a note, and is shelved. Allowing it would take an escape, or a ban on `=` in notes.
+- Is the `(18)` in `Film rating (18) = ADULT` wording? For now it's a wrong count, which is replaced and reported, so write `(18) (5)` to keep it. The alternative is to refuse such a line.
+- Are RESIGN and RE-SIGN one answer, and AÑO and ANO? For now they are: either fits the other's entry, and a reference to a shelved one goes to the one that's left. They could be kept apart.
+- Should Œ, Æ and ß match OE, AE and SS in the grid? For now each takes one square, so ŒUVRE is shelved if the grid has OEUVRE.
+- Should references in notes, or above the grid, be corrected? For now only those in a clue's wording are.
+- Should a new blank such as `?. = RED SETTER` replace the blanks for RED and SETTER? For now it's dropped, unless it has a note.
 
 ## Rules that must always hold
 1. No clue that I wrote is ever discarded, and its wording stays as I wrote it.

@@ -70,18 +70,22 @@ They hold for every run that finishes:
   other entries has a "See" line that names that first one. Each list is in the grid's order.
 - Each number in a reference, after "See" or later in a label fits one entry, and says across or
   down only if it has to.
-- A reference points to the same answer as it did by the old labels. It's written as the whole label
-  of a clue or blank with those letters, and is spelled out only if there's none. Which one it picks,
-  when an answer is in the grid twice, is only tested.
-- Renumbering is refused just when a reference's numbers fit no clue, or two different answers.
+- A reference points to an answer with the same letters as it did by the old labels. It's written as
+  the whole label of a clue or blank with those letters, and is spelled out only if there's none.
+- Renumbering is refused just when a reference's numbers fit no clue, or two with different letters.
 - The count that's printed gives its answer's word lengths, and adds up to its letters. Dividing an
   answer into words and letters is only tested.
 
-It's also proved that a dry run doesn't write to any file, and that a line with an `=` after its
-number is never passed over as a "See" line.
+These are proved of single steps:
+- A dry run doesn't write to any file.
+- A line with an `=` after its number is never taken for a "See" line, and using the "See" lines
+  changes nothing in a clue but its old label.
+- Looking up an answer in braces gives a label with the same word breaks, if there's one.
 
 Only tested:
-- The rest of reading the file, and numbering the grid.
+- The rest of reading the file, such as which brackets are a count and which clue a "See" line
+  belongs to, and numbering the grid.
+- That a reference stays with its own clue when its letters are in the grid twice.
 - That an answer which is in the grid is found, and which clue gets an entry that two of them want.
   The proofs alone would allow every clue to be shelved.
 - That a second run changes nothing.
