@@ -5,6 +5,7 @@
 - When a count and its answer disagree about word breaks, as in `(3,6) = REDSETTER`, which is right? For now the answer is, so the count becomes `(9)`.
 - Can a reference mean one entry of a linked answer? For now it always means the whole answer.
 - Should a listed clue move to let a shelved one back? For now it doesn't, so if an answer can be split in two ways, putting the old grid back may leave another on the shelf.
+- If the label `3, 1` has no "See" line and no line is numbered 1, should `{1 across}` be refused? For now it goes to that clue, and the report points it out.
 - Should wording be able to have `//` after an `=`? For now `E = mc // squared (6) = ENERGY` is a clue for MC with a note, and is shelved. Allowing it would take an escape, or a ban on `=` in notes.
 - Is the `(18)` in `Film rating (18) = ADULT` wording? For now it's a wrong count, which is replaced and reported, so write `(18) (5)` to keep it. The alternative is to refuse such a line.
 - Are RESIGN and RE-SIGN one answer, and AÑO and ANO? For now they are: either fits the other's entry, and a reference to a shelved one goes to the one that's left. They could be kept apart.
