@@ -16,6 +16,21 @@ fn with_tool(scene: fn()) {
   scenarios.run(main, autostart: false, files: [("in", stale)], scene)
 }
 
+// Runs the command twice, since the second run mustn't change anything.
+fn expect_updated(before: Str, after: Str) {
+  write_file("in", before)
+  for _ in 0..2 {
+    expect run_command("in").exit_code == 0
+    expect read_file("in") == after
+  }
+}
+
+fn expect_refused(contents: Str, message: Str) {
+  write_file("in", contents)
+  expect run_command("in") == CommandResult { exit_code: 1, stderr: "renumber: {message}\n" }
+  expect read_file("in") == contents
+}
+
 test "the file is updated in place" with scenarios {
   with_tool(() => {
     expect run_command("in") == CommandResult { stderr: remarks }
@@ -161,4 +176,49 @@ test "however its lines end, the top is kept and the file settles" (ends: [Endin
   lists = each("", "{ends[2].text}Across:{ends[3].text}1. Pet = CAT // a")
   once = renumbered(top + lists + ends[4].text.trim_suffix(each("", "\n"))).text
   expect once.starts_with(top) and renumbered(once).text == once
+}
+
+const cat_and_dog = "Grid:\nCAT#DOG\n\nAcross:\n"
+
+test "a reference in a note follows its answer" with scenarios {
+  with_tool(
+    () => expect_updated(
+      cat_and_dog + "1. Hound (3) = DOG // pairs with \{2}\n2. Pet (3) = CAT\n",
+      cat_and_dog + "1. Pet (3) = CAT\n2. Hound (3) = DOG // pairs with \{1}\n",
+    )
+  )
+}
+
+test "notes are corrected in every list and on blanks, and keep their other braces" with scenarios {
+  top = "Grid:\nCAT\nO##\nW##\n\n"
+  before = """
+    Across:
+    4. Pet (3) = CAT // \{s}CAT, not \{cow}; see \{7} and \{5d} :-}
+
+    Down:
+    5. (3) = COW // after \{CAT}
+    7. Hound (3) = DOG // chases \{4}
+
+    """
+  after = """
+    Across:
+    1. Pet (3) = CAT // \{s}CAT, not \{cow}; see \{DOG} and \{1 down} :-}
+
+    Down:
+    1. (3) = COW // after \{1 across}
+
+    Shelf:
+    ?. Hound (3) = DOG // chases \{1 across}
+
+    """
+  with_tool(() => expect_updated(top + before, top + after))
+}
+
+test "a number in a note that fits no clue is refused" with scenarios {
+  with_tool(
+    () => expect_refused(
+      cat_and_dog + "1. Pet (3) = CAT\n2. Hound (3) = DOG // pairs with \{9}\n",
+      "line 6: no clue is numbered \{9}, so write the answer between the braces",
+    )
+  )
 }
