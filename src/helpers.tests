@@ -1,6 +1,7 @@
 import ./grid { Grid, Square }
 import ./layout
 import ./puzzle { Puzzle }
+import ./report
 import ./writing
 
 // Builds a grid from rows with slashes between them.
@@ -22,4 +23,10 @@ pub fn renumbered(picture: Str, lines: Str) -> Text {
   puzzle = puzzle_of(picture, lines)
   written = writing.file_text(puzzle, layout.renumber(puzzle))[puzzle.top.size..].lines()
   written.filter(line => not line.is_empty()).join("; ").trim_prefix("Across:; ")
+}
+
+// Returns the report on that puzzle.
+pub fn reported(picture: Str, lines: Str) -> Text {
+  puzzle = puzzle_of(picture, lines)
+  report.describe(puzzle, layout.renumber(puzzle))
 }

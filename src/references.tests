@@ -1,4 +1,4 @@
-import ./helpers { renumbered }
+import ./helpers { renumbered, reported }
 import ./mistake { Mistake }
 
 const square = "CAT/O#O/WAY"
@@ -90,4 +90,41 @@ test "a reference that can't be followed is refused, not guessed" {
     line: 11,
     problem: :unknown_reference(_),
   }
+}
+
+// What a part of a note becomes when CAT and DOG swap places, HEN goes and OWL arrives.
+table Jotting  | before: Str   | after: Str {
+  number       | `{1}`         | `{2}`
+  with_way     | `{ 2A }`      | `{1}`
+  unmoved      | `{4}`         | `{4}`
+  displaced    | `{3}`         | `{HEN}`
+  answer       | `{CAT}`       | `{1}`
+  phrase       | `{Re-sign}`   | `{4}`
+  new_word     | `{OWL}`       | `{3}`
+  shelved      | `{HEN}`       | `{HEN}`
+  other_case   | `{cat}`       | `{cat}`
+  other_breaks | `{Resign}`    | `{Resign}`
+  other_accent | `{CÀT}`       | `{CÀT}`
+  padded       | `{ CAT }`     | `{ CAT }`
+  letter       | `{s}`         | `{s}`
+  no_name      | `{1 up}`      | `{1 up}`
+  empty        | `{}`          | `{}`
+  open         | `{`           | `{`
+  close        | `}`           | `}`
+  prose        | " 1 = CAT //" | " 1 = CAT //"
+}
+
+test "just a note's references are corrected and counted, on any line" (jottings: List<Jotting>) {
+  picture = "CAT#DOG#OWL#RESIGN#EMU"
+  lines = "1. a = DOG; 2. b = CAT; 3. c = HEN; 4. d = Re-sign; "
+    + each("5. e = EMU", "5. = EMU", "Down:; 5. e = YAK", "Shelf:; ?. = YAK").replace("=", "(3) =")
+  noted = "{lines} //{jottings.map(jotting => jotting.before).join("")}"
+  (_, some(note)) = renumbered(picture, noted).cut_text("//") else panic("the note is gone")
+  expect note.cut(';').0 == jottings.map(jotting => jotting.after).join("")
+
+  corrected = jottings.count(jotting => jotting.before != jotting.after)
+  broken = if lines.ends_with("EMU") { jottings.count(jotting => jotting == :displaced) } else { 0 }
+  remarks = reported(picture, noted)
+  expect remarks.contains("renumbered, {corrected} reference")
+  expect remarks.count("\{") == broken and remarks.count("refers to \{HEN}") == broken
 }

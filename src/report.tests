@@ -1,10 +1,4 @@
-import ./helpers { puzzle_of, renumbered }
-import ./layout { renumber }
-
-fn reported(picture: Str, lines: Str) -> Text {
-  puzzle = puzzle_of(picture, lines)
-  describe(puzzle, renumber(puzzle))
-}
+import ./helpers { renumbered, reported }
 
 test "a file that's up to date gets only the summary" {
   expect reported(

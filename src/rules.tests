@@ -97,9 +97,19 @@ fn expect_reference(reference: Str, answer: Str, page: Page, lights: [Light]) {
   }
 }
 
+// In a note, it also stays spelled out while no listed answer is spelled the same way.
+fn expect_note_reference(reference: Str, answer: Str, page: Page, lights: [Light]) {
+  if letters_in(reference) == letters_in(answer) {
+    expect page.lines.all(line => line.run.is_empty() or line.answer != reference)
+  } else {
+    expect_reference(reference, answer, page, lights)
+  }
+}
+
 fn line_for(draft: Draft, page: Page) -> Line {
   found = page.lines.filter(line => {
-    split_references(line.wording).0 == draft.wording and line.note == draft.note
+    split_references(line.wording).0 == draft.wording
+      and line.note.map(note => split_references(note).0) == draft.note
   })
 
   [line] = found else panic("{found.size} lines for {draft}")
@@ -114,6 +124,10 @@ fn expect_clues_kept(page: Page, lights: [Light], drafts: [Draft]) {
     expect line.answer == draft.answer
     for at, reference in split_references(line.wording).1 {
       expect_reference(reference, draft.targets[at], page, lights)
+    }
+
+    if (line.note, draft.note_target) is (some(note), some(target)) {
+      expect_note_reference(split_references(note).1[0], target, page, lights)
     }
   }
 }
@@ -201,12 +215,13 @@ test "a number means the answer that had its light, and is refused unless there'
   lights = lights_of(squares_of(cells))
   (lists, drafts) = Setter(lights, habits).rough_lists(shortcuts)
   has_way = each(true, false)
+  template = each("?. \{N} = ZZZ", "?. = ZZZ // \{N}")
 
   // With no answer left in the grid, each reference is spelled out.
   all_black = "#".repeat(width * height)
   for light in lights {
     name = if has_way { "{light.number} {light.way}" } else { "{light.number}" }
-    with_reference = "{lists}Shelf:\n?. \{{name}} = ZZZ\n"
+    with_reference = "{lists}Shelf:\n{template.replace("N", name)}\n"
     meant = drafts.filter(draft => {
       draft.run.any(own => if has_way { own == light } else { own.number == light.number })
     })

@@ -18,13 +18,14 @@ table Joint | text: Str {
 type Form = label | light(u8) | answer
 data Citation { target: u8, form: Form, style: Style }
 
-// What she does with one light. The last four only matter if it's the first of its answer.
+// What she does with one light. The last five only matter if it's the first of its answer.
 pub data Habit {
   link: (u8, u8)?,  // The earlier answer that it's part of, and its place there.
   style: Style,
   joint_before: Joint,
   joint_inside: Joint,
   citations: [Citation?; 2],
+  note_citation: Citation?,
   has_wording: Bool,
   has_note: Bool,
   has_count: Bool,
@@ -36,7 +37,8 @@ pub data Draft {
   answer: Text,
   wording: Text,        // Each reference is left as a pair of empty braces.
   targets: List<Text>,  // The answers that those refer to.
-  note: Text?,
+  note: Text?,          // Its reference is left empty too.
+  note_target: Text?,
 }
 
 pub fn Draft.is_written(self) -> Bool { not @wording.is_empty() or @note is not none }
@@ -110,11 +112,22 @@ fn Setter.citations(self, run: [Light]) -> List<Citation> {
   if habit.has_wording { habit.citations.filter_map(citation => citation) } else { [] }
 }
 
+fn Setter.note_citation(self, run: [Light]) -> Citation? {
+  habit = @habit(run[0])
+  if habit.has_note { habit.note_citation } else { none }
+}
+
+// In a note, an answer has to be spelled exactly.
+fn Setter.note_reference(self, citation: Citation) -> Text {
+  if citation.form == :answer { @answer(@cited_run(citation)) } else { @reference(citation) }
+}
+
 // Each wording and note is different, and has numbers and marks that mustn't be touched.
 fn Setter.draft(self, run: [Light]) -> Draft {
   habit = @habit(run[0])
   citations = @citations(run)
   title = "{run[0].number} {run[0].way}"
+  aside = if habit.note_citation is none { "" } else { ", like \{}" }
   Draft {
     run,
     answer: @answer(run),
@@ -124,7 +137,8 @@ fn Setter.draft(self, run: [Light]) -> Draft {
       ""
     },
     targets: citations.map(citation => @answer(@cited_run(citation))),
-    note: if habit.has_note { " was \{{title}} (9) = X // Y" } else { none },
+    note: if habit.has_note { " was {title}{aside} (9) = X // Y" } else { none },
+    note_target: @note_citation(run).map(citation => @answer(@cited_run(citation))),
   }
 }
 
@@ -132,7 +146,8 @@ pub fn Setter.drafts(self) -> List<Draft> { @runs.map(run => @draft(run)) }
 
 // Counts the references that name only a later light of their answer.
 pub fn Setter.partial_references(self) -> Int {
-  @runs.flat_map(run => @citations(run)).count(citation => {
+  citations = @runs.flat_map(run => @citations(run)) + @runs.filter_map(run => @note_citation(run))
+  citations.count(citation => {
     citation.form is :light(place) and Int(place) % @cited_run(citation).size > 0
   })
 }
@@ -148,7 +163,11 @@ fn Setter.line(self, run: [Light]) -> Text {
 
   if @habit(run[0]).has_count { line.add(" (99)") }
   line.add(" = {draft.answer}")
-  if draft.note is some(note) { line.add(" //{note}") }
+  if draft.note is some(note) {
+    reference = @note_citation(run).map(citation => @note_reference(citation)) else ""
+    line.add(" //" + note.replace("\{}", "\{{reference}}"))
+  }
+
   line
 }
 
