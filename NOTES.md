@@ -10,14 +10,13 @@
 - Is the `(18)` in `Film rating (18) = ADULT` wording? For now it's a wrong count, which is replaced and reported, so write `(18) (5)` to keep it. The alternative is to refuse such a line.
 - Are RESIGN and RE-SIGN one answer, and AÑO and ANO? For now they are: either fits the other's entry, and a reference to a shelved one goes to the one that's left. They could be kept apart.
 - Should Œ, Æ and ß match OE, AE and SS in the grid? For now each takes one square, so ŒUVRE is shelved if the grid has OEUVRE.
-- Should references in notes, or above the grid, be corrected? For now only those in a clue's wording are.
 - Should a new blank such as `?. = RED SETTER` replace the blanks for RED and SETTER? For now it's dropped, unless it has a note.
 
 ## Rules that must always hold
-1. No clue that I wrote is ever discarded, and its wording stays as I wrote it.
+1. No clue that I wrote is ever discarded, and its wording and note stay as I wrote them, apart from their references.
 2. Every entry in the grid belongs to exactly one clue or blank, and a clue's entries spell its answer.
 3. Every letter count matches its answer.
-4. A reference points to the same answer afterwards as it did before.
+4. A reference, in wording or in a note, points to the same answer afterwards as it did before.
 5. A reference says across or down whenever its number alone is ambiguous.
 6. My file is either fully updated or left as it was.
 7. Running the command again changes nothing.
@@ -34,7 +33,9 @@
 - The last brackets before the answer are its count if they hold only numbers from 1 to 99, perhaps followed by "2 words", "two wds" or "hyphenated", or if they're already the right count. Others, such as (1984) and (1-0), are wording.
 - A reference to a linked answer is written with all its numbers. One that named only a later entry is pointed out in the report.
 - `12. See 5` under Down makes 12 down one of clue 5's old numbers, unless another label has it, or the line could belong to two clues. With no such line, the 12 in `5, 12` goes whichever way no other label's 12 does.
-- A reference whose numbers fit no clue, or two different answers, is a mistake in the file, and their order doesn't settle it. So is a brace that isn't part of a reference.
+- A reference whose numbers fit no clue, or two different answers, is a mistake in the file, and their order doesn't settle it. So is a brace in wording that isn't part of a reference.
+- In a note, only the innermost pair of braces can be a reference, and `{ CAT }` isn't spelled exactly as CAT.
+- A number in a listed line's note is reported in the run that spells it out. After that it's words like any others, so it isn't reported again, and only becomes a number when its answer is back with that spelling.
 - A line such as `12. See 5`, with no answer, isn't a written clue. Those lines are dropped and made afresh.
 - Blank lines and spacing around a clue's parts are tidied, and an empty list's heading is left out. The lists' lines end as the file's first line does, with LF or CR LF, and a byte-order mark is kept.
 - A note starts at the first `//` after the line's first `=`, so wording can't have a `//` after an `=`.

@@ -59,19 +59,25 @@ Shelf:
 - A reference goes in braces: `{5}`, `{5 down}`, `{5d}`, `{5, 12}` or `{RED SETTER}`. Its numbers are
   those at the start of the file's lines, so **leave those alone when you change the grid.** While
   an answer is out of the grid, references to it spell it out. Numbers outside braces aren't touched.
+- In a note, numbers in braces are a reference too. Words in braces there only become numbers if
+  they're spelled exactly, capitals too, as an answer in the new Across or Down list. Any other
+  brace in a note, as in `{s}CAT`, stays as it is.
 
 ## What's proved, and what's tested
 The proofs start once the file has been read and its grid numbered, and end at the new file's text.
 They hold for every run that finishes:
-- Every written clue gets a line in the new lists or on the shelf, with the same answer, note and
-  words around its references.
+- Every written clue gets a line in the new lists or on the shelf, with the same answer, and the
+  same words around the references in its wording and its note.
 - Every entry belongs to exactly one clue or blank, and a clue's entries spell its answer.
 - A clue's label names just its entries, in order, and it's in the list of the first. Each of its
   other entries has a "See" line that names that first one. Each list is in the grid's order.
 - Each number in a reference, after "See" or later in a label fits one entry, and says across or
   down only if it has to.
-- A reference points to an answer with the same letters as it did by the old labels. It's written as
-  the whole label of a clue or blank with those letters, and is spelled out only if there's none.
+- A reference in wording, or by number in a note, points to an answer with the same letters as it
+  did by the old labels. It's written as the whole label of a clue or blank with those letters, and
+  is spelled out only if there's none.
+- Words in braces in a note become the label of a clue or blank with exactly that answer, and stay
+  as they are if there's none.
 - Renumbering is refused just when a reference's numbers fit no clue, or two with different letters.
 - The count that's printed gives its answer's word lengths, and adds up to its letters. Dividing an
   answer into words and letters is only tested.
@@ -83,8 +89,8 @@ These are proved of single steps:
 - Looking up an answer in braces gives a label with the same word breaks, if there's one.
 
 Only tested:
-- The rest of reading the file, such as which brackets are a count and which clue a "See" line
-  belongs to, and numbering the grid.
+- The rest of reading the file, such as which brackets are a count, which braces in a note hold
+  numbers or words and which clue a "See" line belongs to, and numbering the grid.
 - That a reference stays with its own clue when its letters are in the grid twice.
 - That an answer which is in the grid is found, and which clue gets an entry that two of them want.
   The proofs alone would allow every clue to be shelved.

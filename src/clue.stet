@@ -4,8 +4,9 @@ import ./answer { Answer, is_apostrophe, is_hyphen, written_count }
 import ./grid { Direction, Name, names_text, written_names }
 import ./mistake { Problem }
 
-// A reference names a clue by its numbers, or else by its answer.
-pub type Reference = by_number(List<Name>) | by_answer(Answer)
+// A reference names a clue by its numbers, or else by its answer. Braces have other uses in a note,
+// as in {s}CAT, so words there only name an answer that's listed with the very same spelling.
+pub type Reference = by_number(List<Name>) | by_answer(Answer) | by_spelling(Answer)
 pub type Piece = words(Text) | reference(Reference)
 
 pub data Clue {
@@ -15,7 +16,7 @@ pub data Clue {
   wording: List<Piece>,
   count: Text?,
   answer: Answer,
-  note: Text?,
+  note: List<Piece>?,
 }
 
 // A line such as "12. See 5".
@@ -29,8 +30,14 @@ pub fn Clue.is_blank(self) -> Bool { @wording.is_empty() }
 // Only a blank with no note can be dropped without losing some of the setter's work.
 pub fn Clue.is_written(self) -> Bool { not @is_blank() or @note is not none }
 
+pub fn Clue.note_pieces(self) -> [Piece] { @note else [] }
+
+fn references_in(pieces: [Piece]) -> List<Reference> {
+  pieces.filter_map(piece => if piece is :reference(reference) { reference } else { none })
+}
+
 pub fn Clue.references(self) -> List<Reference> {
-  @wording.filter_map(piece => if piece is :reference(reference) { reference } else { none })
+  references_in(@wording) + references_in(@note_pieces())
 }
 
 fn parse_name(text: Str) -> Name? {
@@ -77,6 +84,30 @@ fn parse_wording(text: Str) -> List<Piece> {
     pieces.push(:reference(parse_reference(inside)))
     rest = after
   }
+}
+
+fn parse_note_reference(text: Str) -> Reference? {
+  // With noughts for its digits, a number that's too big to read is refused as it is in wording.
+  zeroed = text.split_in(ascii_set("123456789")).join("0")
+  if parse_names(zeroed) is not none { return parse_reference(text) }
+  :by_spelling(try Answer.parse(text))
+}
+
+// A brace that isn't part of a reference is kept among the words.
+fn parse_note(text: Str) -> List<Piece> {
+  var pieces = List<Piece>(), done = 0, opened: Int? = none
+  for at, byte in text.bytes {
+    if byte == '{' { opened = at }
+    if byte == '}' and opened.take() is some(start) {
+      reference = parse_note_reference(text[start + 1..at]) else continue
+      pieces.push(:words(text[done..start]))
+      pieces.push(:reference(reference))
+      done = at + 1
+    }
+  }
+
+  pieces.push(:words(text[done..]))
+  pieces
 }
 
 fn is_count_mark(c: Char) -> Bool {
@@ -139,11 +170,12 @@ pub fn Line.parse(text: Str, line: Int, list: Direction?) -> Line {
     return :pointer(label.first().map(from => Pointer { from, to }))
   }
 
-  (body, note) = split_note(rest.trim_end())
+  (body, note_text) = split_note(rest.trim_end())
   (surface, some(padded)) = body.cut_last('=') else fail Problem.no_answer
   spelling = unicode.trim(padded)
   answer = Answer.parse(spelling) else fail Problem.bad_answer(spelling)
   (wording, count) = split_count(unicode.trim(surface), answer)
+  note = if note_text is some(written) { parse_note(written) } else { none }
   :clue(Clue { line, list, label, wording: parse_wording(wording), count, answer, note })
 }
 
@@ -151,9 +183,11 @@ spec fn written_piece(piece: Piece) -> [u8] {
   match piece {
     :words(words) => words.bytes
     :reference(:by_number(names)) => ['{'] + written_names(names) + ['}']
-    :reference(:by_answer(answer)) => ['{'] + answer.spelling.bytes + ['}']
+    :reference(:by_answer(answer) | :by_spelling(answer)) => ['{'] + answer.spelling.bytes + ['}']
   }
 }
+
+spec fn written_pieces(pieces: [Piece]) -> [u8] { pieces.flat_map(piece => written_piece(piece)) }
 
 // The first number leaves its direction to the list's heading.
 spec fn written_label(clue: Clue) -> [u8] {
@@ -165,12 +199,11 @@ spec fn written_label(clue: Clue) -> [u8] {
 // The line that README.md describes: `NUMBER. Wording (count) = ANSWER // note`.
 pub spec fn written_line(clue: Clue) -> [u8] {
   var line = written_label(clue) + ". "
-  if clue.wording.size > 0 {
-    line = line + clue.wording.flat_map(piece => written_piece(piece)) + " "
-  }
+  if clue.wording.size > 0 { line = line + written_pieces(clue.wording) + " " }
 
   line = line + "(" + written_count(clue.answer.words) + ") = " + clue.answer.spelling
-  if clue.note is some(note) { line + " //" + note } else { line }
+  note = clue.note else return line
+  line + " //" + written_pieces(note)
 }
 
 pub fn Reference.text(self) -> Text {
@@ -178,8 +211,24 @@ pub fn Reference.text(self) -> Text {
 
   match self {
     :by_number(names) => "\{{names_text(names)}}"
-    :by_answer(answer) => "\{{answer.spelling}}"
+    :by_answer(answer) | :by_spelling(answer) => "\{{answer.spelling}}"
   }
+}
+
+fn pieces_text(pieces: [Piece]) -> Text {
+  claim result == written_pieces(pieces)
+
+  var text = ""
+  for at, piece in pieces {
+    invariant text == written_pieces(pieces[..at])
+
+    match piece {
+      :words(words) => text.add(words)
+      :reference(reference) => text.add(reference.text())
+    }
+  }
+
+  text
 }
 
 // Returns the clue's line. Its count always comes from its answer.
@@ -190,18 +239,8 @@ pub fn Clue.text(self) -> Text {
   if not label.is_empty() and label[0].direction == @list { label[0].direction = none }
 
   var text = if label.is_empty() { "?. " } else { "{names_text(label)}. " }
-  for at, piece in @wording {
-    invariant text
-      == written_label(self) + ". " + @wording[..at].flat_map(done => written_piece(done))
-
-    match piece {
-      :words(words) => text.add(words)
-      :reference(reference) => text.add(reference.text())
-    }
-  }
-
-  if not @is_blank() { text.add(" ") }
+  if not @is_blank() { text.add("{pieces_text(@wording)} ") }
   text.add("({@answer.count()}) = {@answer.spelling}")
-  if @note is some(note) { text.add(" //{note}") }
+  if @note is some(note) { text.add(" //{pieces_text(note)}") }
   text
 }

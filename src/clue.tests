@@ -71,6 +71,7 @@ test "a line that can't be understood is refused" {
   expect parsed(each("1. Pet =", "1. 2+2=4")) fails :bad_answer(_)
   expect parsed(each("1. \{5 = CAT", "1. 5} = CAT")) fails :unmatched_brace
   expect parsed(each("1. \{} = CAT", "1. \{5 up} = CAT")) fails :bad_reference(_)
+  expect parsed("1. Pet = CAT // \{99999999999999999999}") fails :bad_reference(_)
 }
 
 table Token | text: Str {

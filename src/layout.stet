@@ -17,21 +17,35 @@ spec fn is_same_piece(before: Piece, after: Piece) -> Bool {
   if before is :reference(_) { after is :reference(_) } else { after == before }
 }
 
+spec fn is_same_text(before: [Piece], after: [Piece]) -> Bool {
+  after.size == before.size and every at, piece in before { is_same_piece(piece, after[at]) }
+}
+
 // Only the numbers differ.
 spec fn is_same_clue(before: Clue, after: Clue) -> Bool {
   after.answer == before.answer
-    and after.note == before.note
-    and after.wording.size == before.wording.size
-    and every at in 0..before.wording.size { is_same_piece(before.wording[at], after.wording[at]) }
+    and is_same_text(before.wording, after.wording)
+    and (after.note is none) == (before.note is none)
+    and is_same_text(before.note_pieces(), after.note_pieces())
 }
 
 // Each reference is in its old place, and still points to the answer that it meant.
-spec fn keeps_references(before: Clue, after: Clue, old_clues: [Clue], new_clues: [Clue]) -> Bool {
-  after.wording.size == before.wording.size and every at, piece in before.wording {
+spec fn keeps_answers(
+  before: [Piece],
+  after: [Piece],
+  old_clues: [Clue],
+  new_clues: [Clue],
+) -> Bool {
+  after.size == before.size and every at, piece in before {
     if piece is :reference(was) {
-      after.wording[at] is :reference(now) and keeps_answer(was, now, old_clues, new_clues)
+      after[at] is :reference(now) and keeps_answer(was, now, old_clues, new_clues)
     }
   }
+}
+
+spec fn keeps_references(before: Clue, after: Clue, old_clues: [Clue], new_clues: [Clue]) -> Bool {
+  keeps_answers(before.wording, after.wording, old_clues, new_clues)
+    and keeps_answers(before.note_pieces(), after.note_pieces(), old_clues, new_clues)
 }
 
 // The label names the run's entries in order, and the clue is in the list of the first. With no
@@ -50,10 +64,14 @@ pub spec fn Layout.fits(self, grid: Grid) -> Bool {
     and every at, clue in @clues { is_labeled(clue, grid, @seating.runs[at]) }
 }
 
-spec fn has_unclear_reference(clue: Clue, clues: [Clue]) -> Bool {
-  any piece in clue.wording {
+spec fn has_unclear_piece(pieces: [Piece], clues: [Clue]) -> Bool {
+  any piece in pieces {
     piece is :reference(:by_number(names)) and is_unclear(names, clues)
   }
+}
+
+spec fn has_unclear_reference(clue: Clue, clues: [Clue]) -> Bool {
+  has_unclear_piece(clue.wording, clues) or has_unclear_piece(clue.note_pieces(), clues)
 }
 
 fn blank_for(grid: Grid, entry: Size) -> Clue {
@@ -71,6 +89,25 @@ fn relabeled(clue: Clue, grid: Grid, run: Run) -> Clue {
   }
 }
 
+fn followed(pieces: [Piece], before: OldNumbers, after: NewNumbers) -> List<Piece> {
+  proved require before.clues.size <= after.clues.size
+    and every at, old_clue in before.clues { after.clues[at].answer == old_clue.answer }
+
+  claim if succeeds { is_same_text(pieces, result) }
+  claim if succeeds { keeps_answers(pieces, result, before.clues, after.clues) }
+  claim fails == has_unclear_piece(pieces, before.clues)
+
+  var new_pieces = List<Piece>()
+  for piece in pieces {
+    new_pieces.push(match piece {
+      :words(_) => piece
+      :reference(reference) => :reference(references.follow(reference, before, after))
+    })
+  }
+
+  new_pieces
+}
+
 fn repointed(clue: Clue, before: OldNumbers, after: NewNumbers) -> Clue {
   proved require before.clues.size <= after.clues.size
     and every at, old_clue in before.clues { after.clues[at].answer == old_clue.answer }
@@ -80,17 +117,13 @@ fn repointed(clue: Clue, before: OldNumbers, after: NewNumbers) -> Clue {
   claim if succeeds { keeps_references(clue, result, before.clues, after.clues) }
   claim fails == has_unclear_reference(clue, before.clues)
 
-  var wording = List<Piece>()
-  for piece in clue.wording {
-    wording.push(match piece {
-      :words(_) => piece
-      :reference(reference) => :reference(references.follow(reference, before, after))
-    }) catch problem {
-      fail Mistake { line: clue.line, problem }
-    }
+  {
+    wording = followed(clue.wording, before, after)
+    note = if clue.note is some(pieces) { followed(pieces, before, after) } else { none }
+    Clue { ..clue, wording, note }
+  } catch problem {
+    fail Mistake { line: clue.line, problem }
   }
-
-  Clue { ..clue, wording }
 }
 
 // `clues` are the old clues with their new labels, and then the new blanks.
@@ -171,8 +204,14 @@ pub fn renumber(puzzle: Puzzle) -> Layout {
     clues[at] = relabeled(clues[at], grid, seating.runs[at])
   }
 
-  prove every at, clue in puzzle.clues { clues[at].wording == clue.wording }
-  prove every at in puzzle.clues.size..clues.size { clues[at].wording.size == 0 }
+  prove every at, clue in puzzle.clues {
+    clues[at].wording == clue.wording and clues[at].note == clue.note
+  }
+
+  prove every at in puzzle.clues.size..clues.size {
+    clues[at].wording.size == 0 and clues[at].note is none
+  }
+
   Layout { clues: all_repointed(puzzle.clues, clues), seating, abandoned: placed.abandoned }
 }
 

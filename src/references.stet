@@ -138,6 +138,7 @@ pub spec fn points_to(reference: Reference, letters: [Char], clues: [Clue]) -> B
       names.size > 0
         and any clue in clues { clue.label == names and clue.answer.letters == letters }
     }
+    :by_spelling(_) => false
   }
 }
 
@@ -174,6 +175,25 @@ fn NewNumbers.of_answer(self, answer: Answer) -> Reference {
   :by_number(@clues[at].label)
 }
 
+// The reference is the label of a clue whose answer is spelled just so. Only if there's no such
+// label does it stay as it was.
+spec fn matches_spelling(reference: Reference, answer: Answer, clues: [Clue]) -> Bool {
+  if reference is :by_number(names) {
+    return names.size > 0 and any clue in clues { clue.label == names and clue.answer == answer }
+  }
+
+  reference == :by_spelling(answer)
+    and every clue in clues { clue.label.size == 0 or clue.answer != answer }
+}
+
+fn NewNumbers.of_spelling(self, answer: Answer) -> Reference {
+  claim matches_spelling(result, answer, @clues)
+
+  listed = @in_grid.get(answer.letters) else return :by_spelling(answer)
+  at = listed.first_where(other => @clues[other].answer == answer) else return :by_spelling(answer)
+  :by_number(@clues[at].label)
+}
+
 // The clue's own label comes first, in case its answer is in the grid twice.
 fn NewNumbers.of_clue(self, at: Size) -> Reference {
   require at < @clues.size
@@ -195,6 +215,7 @@ pub spec fn keeps_answer(
 ) -> Bool {
   match before {
     :by_answer(answer) => points_to(after, answer.letters, new_clues)
+    :by_spelling(answer) => matches_spelling(after, answer, new_clues)
     :by_number(names) => any clue in old_clues {
       means(names, clue.answer.letters, old_clues)
         and points_to(after, clue.answer.letters, new_clues)
@@ -214,5 +235,6 @@ pub fn follow(reference: Reference, before: OldNumbers, after: NewNumbers) -> Re
   match reference {
     :by_number(names) => after.of_clue(before.find(names))
     :by_answer(answer) => after.of_answer(answer)
+    :by_spelling(answer) => after.of_spelling(answer)
   }
 }

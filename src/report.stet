@@ -61,10 +61,11 @@ fn widened_references(clue: Clue, clues: [Clue], numbers: OldNumbers) -> List<Te
 
 fn work_left(clue: Clue) -> List<Text> {
   if clue.list is none { return [] }
-  if clue.is_blank() { return ["needs a clue"] }
-  clue.references()
+  var remarks = clue.references()
     .filter(reference => reference is :by_answer(_))
     .map(reference => "refers to {reference.text()}, which isn't an answer in the grid")
+  if clue.is_blank() { remarks.push("needs a clue") }
+  remarks
 }
 
 // Returns a line for each remark, and then a summary.

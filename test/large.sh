@@ -23,8 +23,8 @@ grid() {
 grid 0 > clues
 "$PROGRAM" clues 2> report
 
-# Writes a clue in each blank, which refers to its own answer.
-sed -n '/^Across:/,$p' clues | sed -E 's/^([0-9]+)\. (.*) = (.*)$/\1. Clue {\3} \2 = \3/' > lists
+# Writes a clue in each blank, which refers to its own answer, as its note does.
+sed -n '/^Across:/,$p' clues | sed -E 's/^([0-9]+)\. (.*) = (.*)$/\1. Clue {\3} \2 = \3 \/\/ {s} {\3}/' > lists
 written=$(grep -c Clue lists)
 test "$written" -gt 3000
 { grid 0; cat lists; } > clues
@@ -38,6 +38,7 @@ if cmp -s clues original; then exit 1; fi
 
 # Each reference still has its own clue's number.
 awk '/^[0-9].*Clue/ { if ($1 + 0 != substr($0, index($0, "{") + 1) + 0) exit 1 }' clues
+awk -F '[{}]' '/Clue/ { if ($4 != "s" || $6 != $2) exit 1 }' clues
 
 "$PROGRAM" --dry-run clues 2> report | cmp - clues
 
