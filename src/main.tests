@@ -222,3 +222,26 @@ test "a number in a note that fits no clue is refused" with scenarios {
     )
   )
 }
+
+const red_and_setter = "Grid:\nRED#SETTER\n\nAcross:\n"
+
+test "a new linked blank replaces the blanks for its words" with scenarios {
+  before = red_and_setter + "1. (3) = RED\n2. (6) = SETTER\n?. = RED SETTER\n"
+  with_tool(() => expect_updated(before, red_and_setter + "1, 2. (3,6) = RED SETTER\n2. See 1\n"))
+}
+
+test "a new blank gives way to a written clue, and she's told" with scenarios {
+  lines = "1. Embarrassed (3) = RED\n2. (6) = SETTER\n"
+  with_tool(() => {
+    write_file("in", red_and_setter + "?. = RED SETTER\n" + lines)
+    expect run_command("-n in") == CommandResult {
+      stdout: red_and_setter + lines,
+      stderr: """
+        RED SETTER: dropped, since no place was found for this new blank
+        2 across (SETTER): needs a clue
+        0 clues renumbered, 0 references corrected
+
+        """,
+    }
+  })
+}
