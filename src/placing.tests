@@ -1,4 +1,4 @@
-import ./helpers { puzzle_of }
+import ./helpers { puzzle_of, renumbered, reported }
 import ./solver { can_spell }
 
 // Returns where each clue goes, with "-" for one that isn't placed.
@@ -157,4 +157,43 @@ test "an answer that fits between its words is split there, and isn't lost to a 
 
   expect words_left.is_empty()
   expect not places(picture, "?. b = CC{phrases[0].replace(" ", "")}; {line}").ends_with("-")
+}
+
+// What the file already has for an entry, with # for its number and @ for its word.
+table Rival     | line: Str              | is_written: Bool {
+  nothing       | ""                     | false
+  blank         | "Across:; #. = @"      | false
+  shelved_blank | "Shelf:; #. = @"       | false
+  note          | "Across:; #. = @ // a" | true
+  shelved_note  | "Shelf:; ?. = @ // a"  | true
+  clue          | "Across:; #. a = @"    | true
+  shelved_clue  | "Shelf:; ?. a = @"     | true
+}
+
+test "a new blank gets its entries unless something's written for one, or else is reported" (
+  rivals: [Rival; 3],
+  is_first: Bool,
+) {
+  picture = "RED#SETTER#DOG"
+  var lines = ""
+  for at, word in picture.split('#').list() {
+    lines.add(rivals[at].line.replace("#", "{at + 1}").replace("@", word) + "; ")
+  }
+
+  (answer, wanted, can_fit) = each(
+    ("dog", rivals[2..], true),
+    ("red setter", rivals[..2], true),
+    ("dog-red setter", rivals[..], true),
+    ("redsetter", rivals[..2], false),
+    ("red hen", rivals[..1], false),
+  )
+  blank = "{each("Across", "Down", "Shelf")}:; ?. = {answer}; "
+  with_blank = if is_first { blank + lines } else { lines + blank }
+  lists = renumbered(picture, with_blank)
+  is_placed = can_fit and not wanted.any(rival => rival.is_written)
+  expect lists.contains("= {answer}") == is_placed
+  expect reported(picture, with_blank).contains("{answer}: dropped") != is_placed
+  expect is_placed or lists == renumbered(picture, lines)
+  expect not lists.contains("Shelf")
+  expect renumbered(picture, lists) == lists
 }
