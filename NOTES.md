@@ -10,7 +10,6 @@
 - Is the `(18)` in `Film rating (18) = ADULT` wording? For now it's a wrong count, which is replaced and reported, so write `(18) (5)` to keep it. The alternative is to refuse such a line.
 - Are RESIGN and RE-SIGN one answer, and AÑO and ANO? For now they are: either fits the other's entry, and a reference to a shelved one goes to the one that's left. They could be kept apart.
 - Should Œ, Æ and ß match OE, AE and SS in the grid? For now each takes one square, so ŒUVRE is shelved if the grid has OEUVRE.
-- Should a new blank such as `?. = RED SETTER` replace the blanks for RED and SETTER? For now it's dropped, unless it has a note.
 
 ## Rules that must always hold
 1. No clue that I wrote is ever discarded, and its wording and note stay as I wrote them, apart from their references.
@@ -20,11 +19,12 @@
 5. A reference says across or down whenever its number alone is ambiguous.
 6. My file is either fully updated or left as it was.
 7. Running the command again changes nothing.
+8. A new blank never takes an entry from a written clue, and never disappears unreported.
 
 ## Other rules
 - An entry is two or more white squares in a row. A grid needn't be square or symmetrical.
 - Answers match the grid whatever their case, Latin accents (Ø is O) and punctuation. Apostrophes and `" . ! ? :` aren't counted, and a comma splits words. An answer can't hold digits or other marks.
-- When clues want the same entry, listed clues choose first, then shelved ones, then blanks with notes (listed before shelved), then other blanks. Among each of those, a clue that still fits its numbers stays, then whole entries are taken, then answers are split between words, and then inside them. Ties go by the order in the file.
+- When clues want the same entry, listed clues choose first, then shelved ones, then blanks with notes (listed before shelved), then new blanks (numbered `?`, in any list, with no note), then other blanks. Among each of those, a clue that still fits its numbers stays, then whole entries are taken, then answers are split between words, and then inside them. Ties go by the order in the file.
 - A listed clue is only shelved if it can't be added however the other listed clues are split. Nothing moves to make room for a shelved clue.
 - A shelved clue comes back whenever its answer's entries have only blanks, even if it was shelved by hand. So does a shelved blank with a note, if those blanks have none.
 - An answer can be split inside a word, as CARPET is over CAR and PET. The report points out a spread answer whose number of entries has changed.

@@ -53,6 +53,8 @@ Shelf:
 - A clue is one line under `Across:`, `Down:` or `Shelf:`, written
   `NUMBER. Wording (count) = ANSWER // note`. The count and the note are optional. A line with no
   wording is a blank. For a new clue, write `?.` in any list, and it's numbered for you.
+- A new blank, such as `?. = RED SETTER`, replaces the blanks that have its entries, unless they have
+  notes. If it finds no place and has no note itself, it's dropped, and the report says so.
 - The count comes from the answer, so put spaces and hyphens there: `= JACK-IN-THE-BOX`.
 - An answer that's spread over several entries is found for you. It's listed at its first entry, and
   the others get a line such as `1. See 3`.

@@ -30,6 +30,9 @@ pub fn Clue.is_blank(self) -> Bool { @wording.is_empty() }
 // Only a blank with no note can be dropped without losing some of the setter's work.
 pub fn Clue.is_written(self) -> Bool { not @is_blank() or @note is not none }
 
+// The command never writes such a line, so the setter has just added it.
+pub fn Clue.is_new_blank(self) -> Bool { not @is_written() and @label.is_empty() }
+
 pub fn Clue.note_pieces(self) -> [Piece] { @note else [] }
 
 fn references_in(pieces: [Piece]) -> List<Reference> {

@@ -5,10 +5,11 @@ import ./grid { Grid, Name }
 import ./seating { Run, Seating }
 
 // Clues choose their entries in this order. A note is the setter's work, so a blank that has one
-// comes before those that don't.
-type Rank = listed | shelved | listed_note | shelved_note | listed_blank | shelved_blank
+// comes before those that don't. Of those, one that she has just added comes first.
+type Rank = listed | shelved | listed_note | shelved_note | new_blank | listed_blank | shelved_blank
 
 fn rank_of(clue: Clue) -> Rank {
+  if clue.is_new_blank() { return :new_blank }
   match (clue.is_blank(), clue.note, clue.list) {
     (false, _, some(_)) => :listed
     (false, _, none) => :shelved

@@ -26,6 +26,10 @@ fn changes(before: Clue, after: Clue) -> List<Text> {
     remarks.push("shelved")
   }
 
+  if before.is_new_blank() and after.list is none {
+    remarks.push("dropped, since no place was found for this new blank")
+  }
+
   if before.list is none and after.list is not none { remarks.push("back from the shelf") }
   if after.label.size > 1 and after.label.size != before.label.size {
     remarks.push("now spread over {after.label.size} entries")
