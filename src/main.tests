@@ -245,3 +245,17 @@ test "a new blank gives way to a written clue, and she's told" with scenarios {
     }
   })
 }
+
+test "wording that would be cut in two is refused" with scenarios {
+  with_tool(
+    () => expect_refused(
+      "Grid:\nENERGY\n\nAcross:\n1. E = mc // squared (6) = ENERGY\n",
+      `line 5: wording can't have "//" after "=", so reword it, or if that's a note, put a count before the answer`,
+    )
+  )
+}
+
+test "other notes may hold an equals sign" with scenarios {
+  rest = "= CAT // pet = cat\n2. Hound (3) = DOG // was: Lower (3) = COW\n"
+  with_tool(() => expect_updated("{cat_and_dog}1. Pet {rest}", "{cat_and_dog}1. Pet (3) {rest}"))
+}
