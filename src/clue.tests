@@ -110,10 +110,41 @@ table Fragment | text: Str {
   by_answer    | "\{red setter}"
 }
 
+fn text_of(fragments: [Fragment]) -> Text { fragments.map(fragment => fragment.text).join("") }
+
 test "wording is written just as it was read" (fragments: List<Fragment>) {
-  wording = fragments.map(fragment => fragment.text).join("")
+  wording = text_of(fragments)
   line = "1. {wording.trim()} (3) = CAT"
   if not wording.is_blank() { expect tidied(line) == line }
+}
+
+fn has_count_and_equals(text: Str) -> Bool { text.replace(" ", "").contains("(5)=") }
+
+test "wording with slashes is kept whole or refused" (parts: [List<Fragment>; 3]) {
+  wording =
+    "a{text_of(parts[0])}{each("", "= b")}//{text_of(parts[1])}{each("", "//")}{text_of(parts[2])}c"
+
+  // Such a line may read just like a whole clue with a note.
+  if has_count_and_equals(wording) { return }
+
+  for count in ["(3)", " (3) ", " (2-1, two words)\u{a0}"] {
+    line = tidied("1. {wording}{count}= CAT") catch _ { continue }
+    expect line == "1. {wording} (3) = CAT"
+  }
+}
+
+test "a note is only refused if it has the line's one count, before an equals sign" (
+  before: List<Fragment>,
+  after: List<Fragment>,
+) {
+  note = "{text_of(before)}{each("", "(5) =", "(1984) =")}{text_of(after)}."
+  count = each("", "(3)", "(9)")
+  line = "1. Pet {count} = CAT //{note}"
+  if count.is_empty() and has_count_and_equals(note) {
+    expect parsed(line) fails _
+  } else {
+    expect tidied(line) == "1. Pet (3) = CAT //{note}"
+  }
 }
 
 type WordSize = Int where 1 <= it <= 99
