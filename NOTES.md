@@ -6,7 +6,6 @@
 - Can a reference mean one entry of a linked answer? For now it always means the whole answer.
 - Should a listed clue move to let a shelved one back? For now it doesn't, so if an answer can be split in two ways, putting the old grid back may leave another on the shelf.
 - If the label `3, 1` has no "See" line and no line is numbered 1, should `{1 across}` be refused? For now it goes to that clue, and the report points it out.
-- Should wording be able to have `//` after an `=`? For now `E = mc // squared (6) = ENERGY` is a clue for MC with a note, and is shelved. Allowing it would take an escape, or a ban on `=` in notes.
 - Is the `(18)` in `Film rating (18) = ADULT` wording? For now it's a wrong count, which is replaced and reported, so write `(18) (5)` to keep it. The alternative is to refuse such a line.
 - Are RESIGN and RE-SIGN one answer, and AÑO and ANO? For now they are: either fits the other's entry, and a reference to a shelved one goes to the one that's left. They could be kept apart.
 - Should Œ, Æ and ß match OE, AE and SS in the grid? For now each takes one square, so ŒUVRE is shelved if the grid has OEUVRE.
@@ -38,5 +37,5 @@
 - A number in a listed line's note is reported in the run that spells it out. After that it's words like any others, so it isn't reported again, and only becomes a number when its answer is back with that spelling.
 - A line such as `12. See 5`, with no answer, isn't a written clue. Those lines are dropped and made afresh.
 - Blank lines and spacing around a clue's parts are tidied, and an empty list's heading is left out. The lists' lines end as the file's first line does, with LF or CR LF, and a byte-order mark is kept.
-- A note starts at the first `//` after the line's first `=`, so wording can't have a `//` after an `=`.
+- A note starts at the first `//` after the line's first `=`. A count in it is only "followed by `=`" if nothing but spaces comes between them.
 - If two answers have the same letters, as RESIGN and RE-SIGN do, an answer in braces goes to the one with its word breaks.

@@ -53,6 +53,9 @@ Shelf:
 - A clue is one line under `Across:`, `Down:` or `Shelf:`, written
   `NUMBER. Wording (count) = ANSWER // note`. The count and the note are optional. A line with no
   wording is a blank. For a new clue, write `?.` in any list, and it's numbered for you.
+- Wording can't have `//` after an `=`, since a note starts there. A line is refused if it has no
+  count before what's read as its answer, and its note holds a count followed by `=`, as in
+  `1. E = mc // squared (6) = ENERGY`. Other notes may hold `=`.
 - A new blank, such as `?. = RED SETTER`, replaces the blanks that have its entries, unless they have
   notes. If it finds no place and has no note itself, it's dropped, and the report says so.
 - The count comes from the answer, so put spaces and hyphens there: `= JACK-IN-THE-BOX`.

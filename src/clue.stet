@@ -155,6 +155,12 @@ fn split_note(text: Str) -> (Str, Str?) {
   (text[..equals_at + before.size], note)
 }
 
+// Says whether the text holds what looks like the end of a clue: a count, and then "=".
+fn has_clue_ending(text: Str, answer: Answer) -> Bool {
+  (before, some(_)) = text.cut_last('=') else return false
+  before.split('=').any(part => split_count(unicode.trim(part), answer).1 is not none)
+}
+
 // Returns the first name after "See", if the text has nothing but names there.
 fn parse_see(text: Str) -> Name? {
   lowered = unicode.trim(text).lower_ascii()
@@ -178,6 +184,10 @@ pub fn Line.parse(text: Str, line: Int, list: Direction?) -> Line {
   spelling = unicode.trim(padded)
   answer = Answer.parse(spelling) else fail Problem.bad_answer(spelling)
   (wording, count) = split_count(unicode.trim(surface), answer)
+  if count is none and note_text is some(written) and has_clue_ending(written, answer) {
+    fail Problem.split_wording
+  }
+
   note = if note_text is some(written) { parse_note(written) } else { none }
   :clue(Clue { line, list, label, wording: parse_wording(wording), count, answer, note })
 }

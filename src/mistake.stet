@@ -9,6 +9,7 @@ pub type Problem =
   | no_label
   | no_answer
   | bad_answer(Text)
+  | split_wording
   | unmatched_brace
   | bad_reference(Text)
   | unknown_reference(List<Name>)
@@ -25,6 +26,9 @@ pub fn Problem.message(self) -> Text {
     :no_label => "a clue starts with its number and a full stop, as in \"5.\", or with \"?.\""
     :no_answer => "a clue ends with its answer, as in \"= RED SETTER\""
     :bad_answer(text) => "\"{text}\" isn't an answer that could go in a grid"
+    :split_wording => {
+      "wording can't have \"//\" after \"=\", so reword it, or if that's a note, put a count before the answer"
+    }
     :unmatched_brace => "a reference needs both of its braces, as in \{5}"
     :bad_reference(text) => "\{{text}} isn't a reference, such as \{5}, \{5 down} or \{ANSWER}"
     :unknown_reference(names) => {

@@ -128,6 +128,9 @@ fn Setter.draft(self, run: [Light]) -> Draft {
   citations = @citations(run)
   title = "{run[0].number} {run[0].way}"
   aside = if habit.note_citation is none { "" } else { ", like \{}" }
+
+  // A count before "=" is only allowed in a note if the line has its own.
+  brackets = if habit.has_count { "(9)" } else { "(1984)" }
   Draft {
     run,
     answer: @answer(run),
@@ -137,7 +140,7 @@ fn Setter.draft(self, run: [Light]) -> Draft {
       ""
     },
     targets: citations.map(citation => @answer(@cited_run(citation))),
-    note: if habit.has_note { " was {title}{aside} (9) = X // Y" } else { none },
+    note: if habit.has_note { " was {title}{aside} {brackets} = X // Y" } else { none },
     note_target: @note_citation(run).map(citation => @answer(@cited_run(citation))),
   }
 }
