@@ -259,3 +259,12 @@ test "other notes may hold an equals sign" with scenarios {
   rest = "= CAT // pet = cat\n2. Hound (3) = DOG // was: Lower (3) = COW\n"
   with_tool(() => expect_updated("{cat_and_dog}1. Pet {rest}", "{cat_and_dog}1. Pet (3) {rest}"))
 }
+
+test "two clues with a lone CR between them are refused" with scenarios {
+  with_tool(
+    () => expect_refused(
+      cat_and_dog + "1. Pet (3) = CAT\r2. Hound (3) = DOG\n",
+      "line 5: this line has a carriage return inside it, so remove that or start a new line there",
+    )
+  )
+}
