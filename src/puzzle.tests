@@ -71,3 +71,21 @@ test "whatever is accepted as a white square is one letter of its entry" {
     for entry in puzzle.grid.entries { expect entry.word.count() == "2" }
   }
 }
+
+test "a CR anywhere in a list is refused if it has text on both sides, and is otherwise harmless" {
+  top = "Grid:\nCAT\n{each("Across", "Down", "Shelf")}:\n"
+  line = each(" 1, 2. Pet \{1 down} (3) = C AT // a b ", "?. = CAT", " 2. See 1 ", "Down:", "  ")
+  for at in 0..=line.size {
+    text = "{top}{line[..at]}\r{line[at..]}\n"
+    if line[..at].is_blank() or line[at..].is_blank() {
+      expect Puzzle.parse(text).clues == Puzzle.parse(top + line).clues
+    } else {
+      expect Puzzle.parse(text) fails Mistake { line: 4, .. }
+    }
+  }
+}
+
+test "a CR may be inside a line that's above the lists" {
+  top = "Prize\r12\nGrid:\nC\rAT\n"
+  expect Puzzle.parse(top).top == top
+}
