@@ -37,5 +37,6 @@
 - A number in a listed line's note is reported in the run that spells it out. After that it's words like any others, so it isn't reported again, and only becomes a number when its answer is back with that spelling.
 - A line such as `12. See 5`, with no answer, isn't a written clue. Those lines are dropped and made afresh.
 - Blank lines and spacing around a clue's parts are tidied, and an empty list's heading is left out. The lists' lines end as the file's first line does, with LF or CR LF, and a byte-order mark is kept.
+- A line in a list is a mistake if it has a carriage return with text on both sides. Spaces aren't text.
 - A note starts at the first `//` after the line's first `=`. A count in it is only "followed by `=`" if nothing but spaces comes between them.
 - If two answers have the same letters, as RESIGN and RE-SIGN do, an answer in braces goes to the one with its word breaks.

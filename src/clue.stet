@@ -173,6 +173,7 @@ pub fn Line.parse(text: Str, line: Int, list: Direction?) -> Line {
   // A line with an answer is read or refused, and never passed over.
   claim if succeeds and text.cut('.') is (_, some(rest)) and rest.has('=') { result is :clue(_) }
 
+  if unicode.trim(text).has('\r') { fail Problem.carriage_return }
   (numbers, some(rest)) = text.cut('.') else fail Problem.no_label
   label = parse_label(numbers, list) else fail Problem.no_label
   if not rest.has('=') and parse_see(rest) is some(to) {

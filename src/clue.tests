@@ -162,8 +162,8 @@ test "a count may have any mark that splits an answer, but no word without lette
   }
 }
 
-// These come from asking Answer.parse, so they keep up with it.
+// These come from asking Answer.parse, so they keep up with it. A CR can't be inside a line.
 const word_breaks: List<Char> = List
   .filled_by(0x3001, code => code)
   .filter_map(code => Char.of(u32(code)))
-  .filter(c => Answer.parse("A{c}B")?.words.size == 2)
+  .filter(c => c != '\r' and Answer.parse("A{c}B")?.words.size == 2)

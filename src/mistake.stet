@@ -6,6 +6,7 @@ pub type Problem =
   | no_grid
   | bad_square(Char)
   | uneven_row(found: Int, expected: Int)
+  | carriage_return
   | no_label
   | no_answer
   | bad_answer(Text)
@@ -23,6 +24,9 @@ pub fn Problem.message(self) -> Text {
     :no_grid => "expected one \"Grid:\" and its rows, before any list of clues"
     :bad_square(c) => "a square is a letter or #, but this row has \"{c}\""
     :uneven_row(found, expected) => "this row is {found} wide, but the first is {expected} wide"
+    :carriage_return => {
+      "this line has a carriage return inside it, so remove that or start a new line there"
+    }
     :no_label => "a clue starts with its number and a full stop, as in \"5.\", or with \"?.\""
     :no_answer => "a clue ends with its answer, as in \"= RED SETTER\""
     :bad_answer(text) => "\"{text}\" isn't an answer that could go in a grid"
