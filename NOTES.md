@@ -1,14 +1,7 @@
 # Notes
 
 ## Open questions
-- SPEC.md gives no file format, so README.md defines one. Should it match a program that the setter already uses?
-- When a count and its answer disagree about word breaks, as in `(3,6) = REDSETTER`, which is right? For now the answer is, so the count becomes `(9)`.
-- Can a reference mean one entry of a linked answer? For now it always means the whole answer.
-- Should a listed clue move to let a shelved one back? For now it doesn't, so if an answer can be split in two ways, putting the old grid back may leave another on the shelf.
-- If the label `3, 1` has no "See" line and no line is numbered 1, should `{1 across}` be refused? For now it goes to that clue, and the report points it out.
-- Is the `(18)` in `Film rating (18) = ADULT` wording? For now it's a wrong count, which is replaced and reported, so write `(18) (5)` to keep it. The alternative is to refuse such a line.
-- Are RESIGN and RE-SIGN one answer, and AÑO and ANO? For now they are: either fits the other's entry, and a reference to a shelved one goes to the one that's left. They could be kept apart.
-- Should Œ, Æ and ß match OE, AE and SS in the grid? For now each takes one square, so ŒUVRE is shelved if the grid has OEUVRE.
+None.
 
 ## Rules that must always hold
 1. No clue that I wrote is ever discarded, and its wording and note stay as I wrote them, apart from their references.
@@ -23,15 +16,17 @@
 ## Other rules
 - An entry is two or more white squares in a row. A grid needn't be square or symmetrical.
 - Answers match the grid whatever their case, Latin accents (Ø is O) and punctuation. Apostrophes and `" . ! ? :` aren't counted, and a comma splits words. An answer can't hold digits or other marks.
+- Answers with the same letters in the grid are one answer, as RESIGN and RE-SIGN are, and AÑO and ANO. Either fits the other's entry, and a reference to a shelved one goes to the one that's left.
+- Œ, Æ and ß each take one square, so ŒUVRE doesn't match OEUVRE.
 - When clues want the same entry, listed clues choose first, then shelved ones, then blanks with notes (listed before shelved), then new blanks (numbered `?`, in any list, with no note), then other blanks. Among each of those, a clue that still fits its numbers stays, then whole entries are taken, then answers are split between words, and then inside them. Ties go by the order in the file.
 - A listed clue is only shelved if it can't be added however the other listed clues are split. Nothing moves to make room for a shelved clue.
 - A shelved clue comes back whenever its answer's entries have only blanks, even if it was shelved by hand. So does a shelved blank with a note, if those blanks have none.
 - An answer can be split inside a word, as CARPET is over CAR and PET. The report points out a spread answer whose number of entries has changed.
 - A blank whose answer has gone is dropped, unless it has a note. A blank is only spread over entries if it has a note, several words or several numbers.
 - Each search for one answer stops after 10,000 steps, which only a huge or very repetitive grid reaches. The clue is then shelved, and the report says that the search gave up.
-- The last brackets before the answer are its count if they hold only numbers from 1 to 99, perhaps followed by "2 words", "two wds" or "hyphenated", or if they're already the right count. Others, such as (1984) and (1-0), are wording.
-- A reference to a linked answer is written with all its numbers. One that named only a later entry is pointed out in the report.
-- `12. See 5` under Down makes 12 down one of clue 5's old numbers, unless another label has it, or the line could belong to two clues. With no such line, the 12 in `5, 12` goes whichever way no other label's 12 does.
+- The last brackets before the answer are its count if they hold only numbers from 1 to 99, perhaps followed by "2 words", "two wds" or "hyphenated", or if they're already the right count. Others, such as (1984) and (1-0), are wording. So the (18) in `Film rating (18) = ADULT` is a wrong count, which is replaced and reported, and `(18) (5)` keeps it.
+- A reference to a linked answer always means the whole answer, and is written with all its numbers. One that named only a later entry is pointed out in the report.
+- `12. See 5` under Down makes 12 down one of clue 5's old numbers, unless another label has it, or the line could belong to two clues. With no such line, the 12 in `5, 12` goes whichever way no other label's 12 does. So `{1 across}` goes to `3, 1` if no line is numbered 1, and is reported.
 - A reference whose numbers fit no clue, or two different answers, is a mistake in the file, and their order doesn't settle it. So is a brace in wording that isn't part of a reference.
 - In a note, only the innermost pair of braces can be a reference, and `{ CAT }` isn't spelled exactly as CAT.
 - A number in a listed line's note is reported in the run that spells it out. After that it's words like any others, so it isn't reported again, and only becomes a number when its answer is back with that spelling.
