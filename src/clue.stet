@@ -233,9 +233,7 @@ fn pieces_text(pieces: [Piece]) -> Text {
   claim result == written_pieces(pieces)
 
   var text = ""
-  for at, piece in pieces {
-    invariant text == written_pieces(pieces[..at])
-
+  for piece in pieces {
     match piece {
       :words(words) => text.add(words)
       :reference(reference) => text.add(reference.text())
