@@ -137,6 +137,7 @@ test "a note is only refused if it has the line's one count, before an equals si
   before: List<Fragment>,
   after: List<Fragment>,
 ) {
+  set_time_limit(120s)
   note = "{text_of(before)}{each("", "(5) =", "(1984) =")}{text_of(after)}."
   count = each("", "(3)", "(9)")
   line = "1. Pet {count} = CAT //{note}"

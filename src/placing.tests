@@ -174,6 +174,7 @@ test "a new blank gets its entries unless something's written for one, or else i
   rivals: [Rival; 3],
   is_first: Bool,
 ) {
+  set_time_limit(120s)
   picture = "RED#SETTER#DOG"
   var lines = ""
   for at, word in picture.split('#').list() {

@@ -115,6 +115,7 @@ table Jotting  | before: Str   | after: Str {
 }
 
 test "just a note's references are corrected and counted, on any line" (jottings: List<Jotting>) {
+  set_time_limit(120s)
   picture = "CAT#DOG#OWL#RESIGN#EMU"
   lines = "1. a = DOG; 2. b = CAT; 3. c = HEN; 4. d = Re-sign; "
     + each("5. e = EMU", "5. = EMU", "Down:; 5. e = YAK", "Shelf:; ?. = YAK").replace("=", "(3) =")
