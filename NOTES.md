@@ -12,6 +12,10 @@ None.
 6. My file is either fully updated or left as it was.
 7. Running the command again changes nothing.
 8. A new blank never takes an entry from a written clue, and never disappears unreported.
+9. The printed puzzle gives nothing away. Even in a draft, no letter in it is taken from the grid, an answer, a note or the shelf.
+10. A copy's labels, counts and references are those that updating the file would give, and each entry's number is in the square where it starts.
+11. Printing a copy never changes my file.
+12. An unfinished puzzle is only printed with `--draft`, and then says that it's a draft.
 
 ## Other rules
 - An entry is two or more white squares in a row. A grid needn't be square or symmetrical.
@@ -35,3 +39,7 @@ None.
 - A line in a list is a mistake if it has a carriage return with text on both sides. Spaces aren't text.
 - A note starts at the first `//` after the line's first `=`. A count in it is only "followed by `=`" if nothing but spaces comes between them.
 - If two answers have the same letters, as RESIGN and RE-SIGN do, an answer in braces goes to the one with its word breaks.
+- In a copy, tabs and other white space count as spaces: before the `//` of a note above the grid, in a blank line and at the ends of a clue's note.
+- A line above the grid is printed without any byte-order marks at its start or carriage returns at its end. A `//` later in the line doesn't start a note, even after a lone carriage return.
+- A square's width is counted in characters, however wide they look. A letter that's typed with a separate accent is printed as one character.
+- A clue that comes back from the shelf in this renumbering is printed like any other, and can make the puzzle unfinished.
