@@ -6,8 +6,10 @@ pub type Direction = across | down
 // A square holds a letter, or none if it's black.
 pub type Square = Char?
 
+pub data Position { row: Size, column: Size }
+
 // A run of two or more white squares.
-pub data Entry { number: Int, direction: Direction, word: Answer }
+pub data Entry { number: Int, direction: Direction, start: Position, word: Answer }
 
 // An entry's name, such as "5" or "5 down".
 pub data Name { number: Int, direction: Direction? }
@@ -43,7 +45,7 @@ spec fn comes_before(first: Entry, second: Entry) -> Bool {
     or (first.number == second.number and first.direction == :across and second.direction == :down)
 }
 
-pub type Grid { pub readonly entries: List<Entry> }
+pub type Grid { pub readonly rows: List<List<Square>>, pub readonly entries: List<Entry> }
   claim every j in 0..@entries.size {
     every i in 0..j { comes_before(@entries[i], @entries[j]) }
   }
@@ -72,20 +74,21 @@ pub fn Grid.new(rows: [List<Square>]) -> Grid {
   var entries = List<Entry>(), number = 1
   for row, squares in rows {
     for column in 0..squares.size {
+      start = Position { row, column }
       size_before = entries.size
       if word_from(rows, row, column, :across) is some(word) {
-        entries.push(Entry { number, direction: :across, word })
+        entries.push(Entry { number, direction: :across, start, word })
       }
 
       if word_from(rows, row, column, :down) is some(word) {
-        entries.push(Entry { number, direction: :down, word })
+        entries.push(Entry { number, direction: :down, start, word })
       }
 
       if entries.size > size_before { number += 1 }
     }
   }
 
-  Grid { entries }
+  Grid { rows, entries }
 }
 
 // The letters that these entries hold, one entry after another.
