@@ -25,6 +25,9 @@ pub data Pointer { from: Name, to: Name }
 // "?. See 5" is a pointer from nowhere.
 pub type Line = clue(Clue) | pointer(Pointer?)
 
+// What a line is written for: the setter's own file, or one of the copies that she sends out.
+pub type Edition = file | puzzle | solution
+
 pub fn Clue.is_blank(self) -> Bool { @wording.is_empty() }
 
 // Only a blank with no note can be dropped without losing some of the setter's work.
@@ -201,7 +204,18 @@ spec fn written_piece(piece: Piece) -> [u8] {
   }
 }
 
-spec fn written_pieces(pieces: [Piece]) -> [u8] { pieces.flat_map(piece => written_piece(piece)) }
+// In a copy, numbers lose their braces. The puzzle hides an answer that's spelled out.
+spec fn shown_piece(piece: Piece, edition: Edition) -> [u8] {
+  match (piece, edition) {
+    (:reference(:by_number(names)), :puzzle | :solution) => written_names(names)
+    (:reference(_), :puzzle) => "[?]"
+    else => written_piece(piece)
+  }
+}
+
+spec fn written_pieces(pieces: [Piece], edition: Edition) -> [u8] {
+  pieces.flat_map(piece => shown_piece(piece, edition))
+}
 
 // The first number leaves its direction to the list's heading.
 spec fn written_label(clue: Clue) -> [u8] {
@@ -211,13 +225,35 @@ spec fn written_label(clue: Clue) -> [u8] {
 }
 
 // The line that README.md describes: `NUMBER. Wording (count) = ANSWER // note`.
-pub spec fn written_line(clue: Clue) -> [u8] {
+spec fn written_in_file(clue: Clue) -> [u8] {
   var line = written_label(clue) + ". "
-  if clue.wording.size > 0 { line = line + written_pieces(clue.wording) + " " }
+  if clue.wording.size > 0 { line = line + written_pieces(clue.wording, :file) + " " }
 
   line = line + "(" + written_count(clue.answer.words) + ") = " + clue.answer.spelling
   note = clue.note else return line
-  line + " //" + written_pieces(note)
+  line + " //" + written_pieces(note, :file)
+}
+
+spec fn written_in_puzzle(clue: Clue) -> [u8] {
+  wording = if clue.wording.size == 0 {
+    "[no clue]".bytes
+  } else {
+    written_pieces(clue.wording, :puzzle)
+  }
+
+  written_label(clue) + ". " + wording + " (" + written_count(clue.answer.words) + ")"
+}
+
+spec fn written_in_solution(clue: Clue) -> [u8] {
+  written_label(clue) + ". " + clue.answer.spelling + clue.explanation()
+}
+
+pub spec fn written_line(clue: Clue, edition: Edition) -> [u8] {
+  match edition {
+    :file => written_in_file(clue)
+    :puzzle => written_in_puzzle(clue)
+    :solution => written_in_solution(clue)
+  }
 }
 
 pub fn Reference.text(self) -> Text {
@@ -229,13 +265,15 @@ pub fn Reference.text(self) -> Text {
   }
 }
 
-fn pieces_text(pieces: [Piece]) -> Text {
-  claim result == written_pieces(pieces)
+fn pieces_text(pieces: [Piece], edition: Edition) -> Text {
+  claim result == written_pieces(pieces, edition)
 
   var text = ""
   for piece in pieces {
     match piece {
       :words(words) => text.add(words)
+      :reference(:by_number(names)) if edition != :file => text.add(names_text(names))
+      :reference(_) if edition == :puzzle => text.add("[?]")
       :reference(reference) => text.add(reference.text())
     }
   }
@@ -243,16 +281,46 @@ fn pieces_text(pieces: [Piece]) -> Text {
   text
 }
 
-// Returns the clue's line. Its count always comes from its answer.
-pub fn Clue.text(self) -> Text {
-  claim result == written_line(self)
+fn Clue.label_text(self) -> Text {
+  claim result == written_label(self)
 
+  if @label.is_empty() { return "?" }
   var label = copy @label
-  if not label.is_empty() and label[0].direction == @list { label[0].direction = none }
+  if label[0].direction == @list { label[0].direction = none }
+  names_text(label)
+}
 
-  var text = if label.is_empty() { "?. " } else { "{names_text(label)}. " }
-  if not @is_blank() { text.add("{pieces_text(@wording)} ") }
+fn Clue.file_line(self) -> Text {
+  claim result == written_in_file(self)
+
+  var text = "{@label_text()}. "
+  if not @is_blank() { text.add("{pieces_text(@wording, :file)} ") }
   text.add("({@answer.count()}) = {@answer.spelling}")
-  if @note is some(note) { text.add(" //{pieces_text(note)}") }
+  if @note is some(note) { text.add(" //{pieces_text(note, :file)}") }
   text
+}
+
+fn Clue.puzzle_line(self) -> Text {
+  claim result == written_in_puzzle(self)
+
+  wording = if @is_blank() { "[no clue]" } else { pieces_text(@wording, :puzzle) }
+  "{@label_text()}. {wording} ({@answer.count()})"
+}
+
+// Returns what follows the answer in the solution.
+fn Clue.explanation(self) -> Text {
+  note = pieces_text(@note_pieces(), :solution)
+  trimmed = unicode.trim(note)
+  if trimmed.is_empty() { "" } else { ": {trimmed}" }
+}
+
+// Returns the clue's line. Its count always comes from its answer.
+pub fn Clue.text(self, edition: Edition = :file) -> Text {
+  claim result == written_line(self, edition)
+
+  match edition {
+    :file => @file_line()
+    :puzzle => @puzzle_line()
+    :solution => "{@label_text()}. {@answer.spelling}{@explanation()}"
+  }
 }

@@ -10,7 +10,7 @@ spec fn written_entry(grid: Grid, layout: Layout, at: Int) -> [u8] {
   some(some(owner)) = layout.seating.owners.get(at) else return []
   clue = layout.clues.get(owner) else return []
   first = clue.label.first() else return []
-  if first.fits(entry) { return written_line(clue) }
+  if first.fits(entry) { return written_line(clue, :file) }
   signed_decimal(entry.number) + ". See " + written_name(first)
 }
 
@@ -24,7 +24,7 @@ spec fn written_list(grid: Grid, layout: Layout, direction: Direction) -> [[u8]]
 spec fn written_shelf(layout: Layout) -> [[u8]] {
   layout.clues
     .filter(clue => clue.label.size == 0 and (clue.wording.size > 0 or clue.note is not none))
-    .map(clue => written_line(clue))
+    .map(clue => written_line(clue, :file))
 }
 
 spec fn written_section(heading: [u8], body: [[u8]]) -> [[u8]] {
