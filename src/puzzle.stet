@@ -7,7 +7,8 @@ import ./mistake { Mistake, Problem }
 import ./pointers { complete_labels }
 
 pub data Puzzle {
-  top: Text,  // The lines down to the grid's last row, which are never changed.
+  top: Text,             // The lines down to the grid's last row, which are never changed.
+  preamble: List<Text>,  // The lines above "Grid:".
   line_ending: Text,
   grid: Grid,
   clues: List<Clue>,
@@ -50,15 +51,22 @@ fn parse_row(line: Str, rows_above: [List<Square>]) -> List<Square> {
   row
 }
 
+// Joining or converting files can leave byte-order marks and CRs that `lines` doesn't drop.
+fn bare_line(line: Str) -> Text {
+  (_, unmarked) = unicode.split_prefix_where(line, c => c == '\u{feff}')
+  unicode.split_suffix_where(unmarked, c => c == '\r').0
+}
+
 pub fn Puzzle.parse(text: Str) -> Puzzle {
   lines = text.lines()
-  var section: Section? = none, rows = List<List<Square>>(), top_size = 0
+  var section: Section? = none, rows = List<List<Square>>(), preamble_size = 0, top_size = 0
   var clues = List<Clue>(), pointers = List<Pointer>()
   for index, line in lines {
     if unicode.trim(line).is_empty() { continue }
     {
       if section_opened_by(line) is some(opened) {
         if (opened == :grid) != rows.is_empty() { fail Problem.no_grid }
+        if section is none { preamble_size = index }
         section = opened
       } else if section == :grid {
         rows.push(parse_row(line, rows))
@@ -85,5 +93,6 @@ pub fn Puzzle.parse(text: Str) -> Puzzle {
   raw_lines = text.split('\n').list()
   top = raw_lines[..top_size].join("\n")
     + if top_size < raw_lines.size { "\n" } else { line_ending }
-  Puzzle { top, line_ending, grid: Grid.new(rows), clues }
+  preamble = lines[..preamble_size].map(line => bare_line(line))
+  Puzzle { top, preamble, line_ending, grid: Grid.new(rows), clues }
 }

@@ -1,24 +1,29 @@
-// Writes a renumbered clue file.
-import ./clue { written_line }
+// Writes a renumbered clue file, and the lists that its printed copies share with it.
+import ./clue { Edition, written_line }
 import ./grid { Direction, Grid, written_name }
 import ./layout { Layout }
 import ./puzzle { Puzzle, Section }
 
 // A clue is listed at its first entry, and its other entries give the first name in its label.
-spec fn written_entry(grid: Grid, layout: Layout, at: Int) -> [u8] {
+spec fn written_entry(grid: Grid, layout: Layout, at: Int, edition: Edition) -> [u8] {
   entry = grid.entries.get(at) else return []
   some(some(owner)) = layout.seating.owners.get(at) else return []
   clue = layout.clues.get(owner) else return []
   first = clue.label.first() else return []
-  if first.fits(entry) { return written_line(clue, :file) }
+  if first.fits(entry) { return written_line(clue, edition) }
   signed_decimal(entry.number) + ". See " + written_name(first)
 }
 
 // One line for each entry that goes this way, in the grid's order.
-spec fn written_list(grid: Grid, layout: Layout, direction: Direction) -> [[u8]] {
+pub spec fn written_list(
+  grid: Grid,
+  layout: Layout,
+  direction: Direction,
+  edition: Edition,
+) -> [[u8]] {
   range_list(0, grid.entries.size)
     .filter(at => grid.entries[at].direction == direction)
-    .map(at => written_entry(grid, layout, at))
+    .map(at => written_entry(grid, layout, at, edition))
 }
 
 spec fn written_shelf(layout: Layout) -> [[u8]] {
@@ -32,33 +37,38 @@ spec fn written_section(heading: [u8], body: [[u8]]) -> [[u8]] {
 }
 
 spec fn written_lists(grid: Grid, layout: Layout) -> [[u8]] {
-  written_section("Across:", written_list(grid, layout, :across))
-    + written_section("Down:", written_list(grid, layout, :down))
+  written_section("Across:", written_list(grid, layout, :across, :file))
+    + written_section("Down:", written_list(grid, layout, :down, :file))
     + written_section("Shelf:", written_shelf(layout))
 }
 
-fn entry_line(grid: Grid, layout: Layout, entry: Size) -> Text {
+fn entry_line(grid: Grid, layout: Layout, entry: Size, edition: Edition) -> Text {
   proved require layout.fits(grid) and entry < grid.entries.size
 
-  claim result == written_entry(grid, layout, entry)
+  claim result == written_entry(grid, layout, entry, edition)
 
   owner = layout.seating.owners[entry] else panic("every entry has a clue or a blank")
   first = layout.seating.runs[owner][0]
-  if first == entry { return layout.clues[owner].text() }
+  if first == entry { return layout.clues[owner].text(edition) }
   "{grid.entries[entry].number}. See {grid.name(first).text()}"
 }
 
-fn list_lines(grid: Grid, layout: Layout, direction: Direction) -> List<Text> {
+pub fn list_lines(
+  grid: Grid,
+  layout: Layout,
+  direction: Direction,
+  edition: Edition,
+) -> List<Text> {
   proved require layout.fits(grid)
 
-  claim result == written_list(grid, layout, direction)
+  claim result == written_list(grid, layout, direction, edition)
   claim every at, entry in grid.entries {
-    if entry.direction == direction { result.has(entry_line(grid, layout, at)) }
+    if entry.direction == direction { result.has(entry_line(grid, layout, at, edition)) }
   }
 
   var lines = List<Text>()
   for at, entry in grid.entries {
-    if entry.direction == direction { lines.push(entry_line(grid, layout, at)) }
+    if entry.direction == direction { lines.push(entry_line(grid, layout, at, edition)) }
   }
 
   lines
@@ -105,14 +115,14 @@ fn file_lines(puzzle: Puzzle, layout: Layout) -> List<Text> {
   }
 
   var lines = List<Text>()
-  add_section(edit lines, :across, list_lines(puzzle.grid, layout, :across))
-  add_section(edit lines, :down, list_lines(puzzle.grid, layout, :down))
+  add_section(edit lines, :across, list_lines(puzzle.grid, layout, :across, :file))
+  add_section(edit lines, :down, list_lines(puzzle.grid, layout, :down, :file))
   add_section(edit lines, :shelf, shelf_lines(layout))
 
   // A clue that's in the grid is on its first entry's line.
   prove every at, clue in layout.clues {
     if layout.seating.is_seated(at) {
-      entry_line(puzzle.grid, layout, layout.seating.runs[at][0]) == clue.text()
+      entry_line(puzzle.grid, layout, layout.seating.runs[at][0], :file) == clue.text()
     }
   }
 

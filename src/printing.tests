@@ -1,0 +1,44 @@
+import ./layout { renumber }
+
+fn copy_of(contents: Str, edition: Edition) -> Text {
+  puzzle = Puzzle.parse(contents)
+  copy_text(puzzle, renumber(puzzle), edition)
+}
+
+// Returns what's printed above the grid.
+fn title_of(preamble: Str, edition: Edition) -> Text {
+  copy_of("{preamble}Grid:\n#\n", edition).cut_text("+---+").0
+}
+
+test "an empty part is left out, with its heading" {
+  expect copy_of("Grid:\n#\nAcross:\n1. Pet = CAT", each(:puzzle, :solution))
+    == "+---+\n|###|\n|###|\n+---+\n"
+  expect copy_of("Grid:\nA\nT\nAcross:\n1. By = AT", :puzzle)
+    == "+---+\n|1  |\n|   |\n+---+\n|   |\n|   |\n+---+\n\nDown\n1. By (2)\n"
+}
+
+test "the lists have the file's order, labels and pointers" {
+  contents = "Grid:\nCAT\nO#O\nWAY\nDown:\n5. b \{4} = WAY COW\n4. a = CAT TOY // \{5}"
+  expect copy_of(contents, :puzzle).cut_text("\n\n").1
+    == "Across\n1, 2. a (3,3)\n3, 1 down. b 1 across, 2 (3,3)\n\nDown\n1. See 3\n2. See 1 across\n"
+  expect copy_of(contents, :solution).cut_text("\n\n").1
+    == "Across\n1, 2. CAT TOY: 3, 1 down\n3, 1 down. WAY COW\n\nDown\n1. See 3\n2. See 1 across\n"
+}
+
+test "notes above the grid go before blank lines are dropped, and only from the puzzle" {
+  preamble = " \n// a\n\t\n Prize \{1} \n\t\u{a0}// b\n \nhttp://c // d\n\n//\n\n"
+  expect title_of(preamble, :puzzle) == " Prize \{1} \n \nhttp://c // d\n\n"
+  expect title_of(preamble, :solution) == preamble.trim_prefix(" \n")
+  expect title_of(each("", "\n \n", "\n// a\n\n"), :puzzle) == ""
+}
+
+test "byte-order marks and CRs aren't printed, and don't disguise a note" {
+  (mark, end) = (each("", "\u{feff}", "\u{feff}\u{feff}"), each("\n", "\r\n", "\r\r\n"))
+  preamble = ["", "// a", "Prize", "// b"].map(line => "{mark}{line}{end}").join("")
+  expect title_of(preamble, :puzzle) == "Prize\n\n"
+  expect title_of(preamble, :solution) == "// a\nPrize\n// b\n\n"
+}
+
+test "the title ends at the first grid heading, however that's written" {
+  expect title_of("Grid: hard\n GRID: \n", :puzzle) == "Grid: hard\n\n"
+}
