@@ -1,3 +1,4 @@
+import ./helpers { puzzle_of }
 import ./layout { renumber }
 
 fn copy_of(contents: Str, edition: Edition) -> Text {
@@ -41,4 +42,33 @@ test "byte-order marks and CRs aren't printed, and don't disguise a note" {
 
 test "the title ends at the first grid heading, however that's written" {
   expect title_of("Grid: hard\n GRID: \n", :puzzle) == "Grid: hard\n\n"
+}
+
+test "a listed blank, or a spelled-out reference in listed wording, is unfinished" {
+  lines = each(
+    "",
+    "1. = CAT",
+    "1. = CAT // hidden?",
+    "1. Not \{DOG} = CAT",
+    "1. Not \{2} = CAT; 2. Hound = DOG",
+    "Shelf:; ?. Not \{DOG} = CAT",
+  )
+  expect is_unfinished(renumber(puzzle_of(each("CAT", "C/A/T"), lines)))
+}
+
+test "notes, the shelf and what renumbering settles don't make a puzzle unfinished" {
+  lines = each(
+    "1. Pet = CAT // \{2}, \{COW}; 2. Hound = DOG",
+    "1. Pet = CAT; 2. Not \{COW} = DOG",
+    "1. Pet = CAT; 2. = DOG; 3. = COW // bully?; ?. = HEN",
+    "1. Pet, as \{cat} is = CAT",
+    "1. = CAT; Shelf:; ?. Pet = CAT",
+    "1. [no clue] [?] = CAT",
+  )
+  expect not is_unfinished(renumber(puzzle_of("CAT", lines)))
+}
+
+test "an unfinished copy starts with a part that says so" {
+  expect copy_of("Prize\nGrid:\nAT", each(:puzzle, :solution)).starts_with("DRAFT\n\nPrize\n\n+")
+  expect copy_of("Grid:\nAT", each(:puzzle, :solution)).starts_with("DRAFT\n\n+")
 }
