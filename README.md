@@ -4,12 +4,15 @@ Updates a cryptic crossword's clue file after its grid changes. It numbers the g
 answer to its new entries, and corrects letter counts and references. New words get blanks, and
 clues whose answers have gone wait on a shelf until those come back.
 
-    stet build -o renumber       # builds it
-    ./renumber pets.txt          # updates the file
-    ./renumber -n pets.txt       # prints the new file, and leaves the old one as it is
+    stet build -o renumber          # builds it
+    ./renumber pets.txt             # updates the file
+    ./renumber -n pets.txt          # prints the new file, and leaves the old one as it is
+    ./renumber --puzzle pets.txt    # prints the puzzle for the solver
+    ./renumber --solution pets.txt  # prints its solution
 
 It lists what needs your attention on standard error. It exits with 1 for a mistake in the file,
-which it leaves alone, and with 2 if it can't read or write, or for a wrong option.
+which it leaves alone, with 2 if it can't read or write, or for a wrong option, and with 3 if the
+puzzle isn't ready to print.
 
 ## An example
 The grid in this pets.txt has changed since its clues were written:
@@ -67,6 +70,26 @@ Shelf:
 - In a note, numbers in braces are a reference too. Words in braces there only become numbers if
   they're spelled exactly, capitals too, as an answer in the new Across or Down list. Any other
   brace in a note, as in `{s}CAT`, stays as it is.
+
+## Printing a copy
+`--puzzle` and `--solution` renumber as a dry run does, with the same report and refusals, and print
+a copy on standard output. Neither changes your file, and you can only give one at a time. A copy
+has your lines above `Grid:`, the numbered grid in boxes, and the Across and Down lists as the
+updated file would have them. Empty parts and the shelf are left out, and lines end with LF.
+
+| | `--puzzle` | `--solution` |
+|-|-|-|
+| A line above `Grid:` that starts with `//` | left out | kept |
+| The grid's letters | left out | shown |
+| A clue | `4. Pet chased by 3, 1 across (3)` | `4. CAT`, or `4. CAT: its note` |
+| A blank | `2. [no clue] (3)` | the same as a clue |
+| A reference that's a number | loses its braces | loses its braces |
+| A reference that's spelled out | `[?]` | stays, like any other brace in a note |
+
+A puzzle is unfinished if, after renumbering, its Across or Down list has a blank, or wording with a
+spelled-out reference. Notes and the shelf don't count. Both options then print nothing, end the
+report by saying that it's not ready, and exit with 3. Add `--draft` to either to print it anyway,
+for a test solver, with `DRAFT` at the top. That makes no difference to a finished puzzle.
 
 ## What's proved, and what's tested
 The proofs start once the file has been read and its grid numbered, and end at the new file's text.

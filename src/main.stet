@@ -1,8 +1,10 @@
 // The command, which is the only code that touches a file.
 import cli
 import io
+import ./clue { Edition }
 import ./layout
 import ./mistake { Mistake }
+import ./printing
 import ./puzzle { Puzzle }
 import ./report
 import ./writing
@@ -10,12 +12,19 @@ import ./writing
 // Renumbers the clues in a crossword's file to match its grid.
 data Options {
   file: cli.File,
-  dry_run: Bool,  // print the new file, and leave the old one as it is
+  dry_run: Bool,   // print the new file, and leave the old one as it is
+  puzzle: Bool,    // print the puzzle for the solver, and leave the file as it is
+  solution: Bool,  // print the solution with its notes, and leave the file as it is
+  draft: Bool,     // print the puzzle or the solution even if it's unfinished
 }
+  where not (puzzle and solution), "give --puzzle or --solution, not both",
+    puzzle or solution or not draft, "--draft needs --puzzle or --solution"
 
 Options is cli.Cli { file as "FILE", dry_run as "-n --dry-run" }
 
 data Outcome { text: Text, report: Text }
+
+data Unfinished { report: Text }
 
 fn renumbered(contents: [u8]) -> Outcome {
   puzzle = Puzzle.parse(decode(contents))
@@ -51,12 +60,36 @@ fn print_file(path: Path) -> Text {
   outcome.report
 }
 
+// Returns the report.
+fn print_copy(path: Path, edition: Edition, allows_draft: Bool) -> Text {
+  proved require edition != :file
+
+  puzzle = Puzzle.parse(decode(io.read(path)))
+  new_layout = layout.renumber(puzzle)
+  remarks = report.describe(puzzle, new_layout)
+  if printing.is_unfinished(new_layout) and not allows_draft { fail Unfinished { report: remarks } }
+
+  io.write_stdout(printing.copy_text(puzzle, new_layout, edition))
+  remarks
+}
+
 fn run(options: Options) {
-  claim if options.dry_run { update_file never called }
+  claim if options.dry_run or options.puzzle or options.solution or options.draft {
+    update_file never called
+  }
+
   claim never uses files except [files.read, update_file]
 
   path = options.file.path()
-  io.print_error(if options.dry_run { print_file(path) } else { update_file(path) })
+  remarks = if options.puzzle or options.solution {
+    print_copy(path, if options.puzzle { :puzzle } else { :solution }, options.draft)
+  } else if options.dry_run {
+    print_file(path)
+  } else {
+    update_file(path)
+  }
+
+  io.print_error(remarks)
 }
 
 fn main() -> u8 {
@@ -68,6 +101,10 @@ fn main() -> u8 {
       Mistake(mistake) => {
         io.print_error("renumber: line {mistake.line}: {mistake.problem.message()}")
         return 1
+      }
+      Unfinished(unfinished) => {
+        io.print_error(unfinished.report)
+        return io.report(3, "renumber: the puzzle is not ready, so finish its clues or add --draft")
       }
       io.Error(reason) => return io.report(2, "renumber: {reason}")
     }
