@@ -1,6 +1,8 @@
 // Changes squares in generated puzzles, and has a separate reader check each new file.
+import ./copyist
 import ./layout
 import ./mistake { Mistake }
+import ./printing
 import ./puzzle { Puzzle }
 import ./report
 import ./setter { Draft, Habit, Setter, Shortcut }
@@ -235,4 +237,31 @@ test "a number means the answer that had its light, and is refused unless there'
       }
     }
   }
+}
+
+test "a copy is what she'd make by hand from the updated file" (
+  original: Cells,
+  habits: Habits,
+  changes: [(u8, Cell)?; 2],
+) {
+  is_all_clued = each(false, true)
+  author = Setter(
+    lights_of(squares_of(original)),
+    habits.map(habit => Habit { ..habit, has_wording: habit.has_wording or is_all_clued }),
+  )
+  var cells = original
+  for (at, cell) in changes.filter_map(change => change) { cells[at % 20] = cell }
+
+  squares = squares_of(cells)
+  updated = run_on(squares, author.lists())
+  puzzle = Puzzle.parse(top_for(squares) + author.lists())
+  new_layout = layout.renumber(puzzle)
+  for_solver = printing.copy_text(puzzle, new_layout, :puzzle)
+  expect for_solver == copyist.copy_out(squares, updated, is_solution: false)
+  expect printing.copy_text(puzzle, new_layout, :solution)
+    == copyist.copy_out(squares, updated, is_solution: true)
+
+  // Answers are made of A and B, every note has an X, and no wording has any of those.
+  body = for_solver.trim_prefix("DRAFT\n").replace("\nAcross\n", "")
+  expect not body.bytes.any(byte => byte is 'A' | 'B' | 'X')
 }

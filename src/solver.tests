@@ -4,7 +4,7 @@
 pub const width = 5
 pub const height = 4
 
-pub data Light { number: Int, way: Text, word: Text }
+pub data Light { number: Int, way: Text, start: Int, word: Text }
 
 // A line of the lists, taken apart.
 pub data Line {
@@ -40,11 +40,11 @@ pub fn lights_of(squares: Str) -> List<Light> {
     across = word_at(squares, at, 1, width - at % width)
     down = word_at(squares, at, width, height - at / width)
     if across.size > 1 and (at % width == 0 or squares[at - 1] == '#') {
-      lights.push(Light { number, way: "across", word: across })
+      lights.push(Light { number, way: "across", start: at, word: across })
     }
 
     if down.size > 1 and (at < width or squares[at - width] == '#') {
-      lights.push(Light { number, way: "down", word: down })
+      lights.push(Light { number, way: "down", start: at, word: down })
     }
   }
 
@@ -83,7 +83,7 @@ fn look_up_label(label: Str, way: Str, lights: [Light]) -> List<Light> {
   run
 }
 
-fn read_line(run: [Light], text: Str) -> Line {
+pub fn read_line(run: [Light], text: Str) -> Line {
   (body, note) = text.cut_text(" //")
   (surface, some(answer)) = body.cut_text(") = ") else panic("no answer in {text}")
   (wording, some(count)) = surface.cut_last('(') else panic("no count in {text}")

@@ -46,3 +46,38 @@ awk -F '[{}]' '/Clue/ { if ($4 != "s" || $6 != $2) exit 1 }' clues
 { grid 0; echo; sed -n '/^Across:/,$p' clues; } > restored
 "$PROGRAM" restored 2> report
 cmp restored original
+
+# With the extra square it's unfinished, so it only prints as a draft.
+status=0
+"$PROGRAM" --puzzle clues > printed 2> report || status=$?
+test "$status" = 3
+test ! -s printed
+"$PROGRAM" --puzzle --draft clues > printed 2> report
+test "$(head -n 1 printed)" = DRAFT
+
+# The finished puzzle has every clue, squares that are four wide, and no capitals from the grid.
+"$PROGRAM" --puzzle restored > printed 2> report
+test "$(grep -c Clue printed)" = "$written"
+awk '/^[+|]/ { if (length($0) != 201 * 5 + 1) exit 1 }' printed
+if sed -E 's/Clue|Across|Down//' printed | LC_ALL=C grep -q '[A-Z{}]'; then exit 1; fi
+
+# In the solution, each answer can be read from the square that has its number.
+"$PROGRAM" --solution restored > printed 2> report
+awk -F '|' -v written="$written" '
+  /^\|/ {
+    row = int((NR - 1) / 3)
+    for (column = 2; column < NF; column++) {
+      if (NR % 3 == 0) letters[row, column] = substr($column, 2, 1)
+      else { rows[$column + 0] = row; columns[$column + 0] = column }
+    }
+  }
+  /^Down/ { down = 1 }
+  /^[0-9]/ {
+    split($0, words, /[.:] /)
+    word = ""
+    for (n = 0; n < length(words[2]); n++)
+      word = word letters[rows[words[1]] + n * down, columns[words[1]] + n * !down]
+    if (word == words[2]) found++
+  }
+  END { exit found != written }' printed
+cmp restored original

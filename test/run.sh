@@ -14,3 +14,4 @@ diff expected puzzles/clues.txt
 test "$(ls -A puzzles)" = clues.txt
 
 "$PROGRAM" --help | grep -q usage
+for option in --puzzle --solution --draft; do "$PROGRAM" --help | grep -q -e "$option  *print"; done
