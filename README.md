@@ -111,7 +111,14 @@ They hold for every run that finishes:
   answer into words and letters is only tested.
 
 These are proved of single steps:
-- A dry run doesn't write to any file.
+- A dry run doesn't write to any file, and nor does printing a copy.
+- A copy's lists have the same order, labels and "See" lines as the new file's. The puzzle's clues
+  have the same wording, counts and numbers in references, and the solution's have the same answers.
+- The puzzle's only lines are `DRAFT`, lines above the grid that aren't notes, lines with no letters,
+  and its lists with their headings. A clue's line there is the same whatever its note is, and
+  whatever letters are in its answer and its spelled-out references.
+- A copy that's found to be unfinished has the line `DRAFT`, and isn't printed unless a draft is
+  allowed.
 - A line with an `=` after its number is never taken for a "See" line, and using the "See" lines
   changes nothing in a clue but its old label.
 - Looking up an answer in braces gives a label with the same word breaks, if there's one.
@@ -123,9 +130,13 @@ Only tested:
 - That an answer which is in the grid is found, and which clue gets an entry that two of them want.
   The proofs alone would allow every clue to be shelved.
 - That a second run changes nothing.
+- The rest of a copy: which lines above the grid are notes, whether it's unfinished, where numbers
+  and letters go in the grid, the solution's notes, joining its parts, and which copy or draft each
+  option asks for.
 - Saving the text, and that a crash or a second run at the same time leaves the old file or the new.
 - The report, the messages and the exit codes.
 
 Generated puzzles, written in the many ways that a setter might, are put through changes of grid and
 back. A separate reader checks each result against the rules for clues above, and that nothing waits
-on the shelf while its answer is free.
+on the shelf while its answer is free. Their copies are compared with ones that separate code makes
+from the updated file.

@@ -324,3 +324,17 @@ pub fn Clue.text(self, edition: Edition = :file) -> Text {
     :solution => "{@label_text()}. {@answer.spelling}{@explanation()}"
   }
 }
+
+// Two clues look the same in the puzzle whatever their notes are, and whatever letters are in their
+// answers and their spelled-out references.
+pub proof fn puzzle_hides_secrets(one: Clue, other: Clue) {
+  require one.label == other.label and one.list == other.list
+  require one.answer.words == other.answer.words
+  require one.wording.size == other.wording.size
+  require every at, piece in one.wording {
+    piece == other.wording[at]
+      or (piece, other.wording[at]) is (:reference(:by_answer(_)), :reference(:by_answer(_)))
+  }
+
+  claim written_line(one, :puzzle) == written_line(other, :puzzle)
+}

@@ -3,6 +3,10 @@ import ./grid { Grid, Position, Square }
 
 const min_width = 3
 
+pub spec fn has_no_letters(line: [u8]) -> Bool {
+  every byte in line { byte is '+' | '-' | '|' | '#' | ' ' | '0'..='9' }
+}
+
 // The last entry has the largest number.
 fn square_width(grid: Grid) -> Size {
   last = grid.entries.last() else return min_width
@@ -10,6 +14,8 @@ fn square_width(grid: Grid) -> Size {
 }
 
 fn upper_half(square: Square, number: Int?, width: Size) -> Text {
+  claim has_no_letters(result)
+
   if square is none { return "#".repeat(width) }
   if number is some(shown) { "{shown}".pad_end(width) } else { " ".repeat(width) }
 }
@@ -20,6 +26,8 @@ fn lower_half(square: Square, has_letters: Bool, width: Size) -> Text {
 }
 
 pub fn grid_lines(grid: Grid, has_letters: Bool) -> List<Text> {
+  claim has_letters or every line in result { has_no_letters(line) }
+
   width = square_width(grid)
   numbers = Map.of(grid.entries, entry => (entry.start, entry.number))
   border = "+" + ("-".repeat(width) + "+").repeat(grid.rows[0].size)

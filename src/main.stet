@@ -64,6 +64,8 @@ fn print_file(path: Path) -> Text {
 fn print_copy(path: Path, edition: Edition, allows_draft: Bool) -> Text {
   proved require edition != :file
 
+  claim before io.write_stdout(_) { allows_draft or printing.is_unfinished returned false }
+
   puzzle = Puzzle.parse(decode(io.read(path)))
   new_layout = layout.renumber(puzzle)
   remarks = report.describe(puzzle, new_layout)

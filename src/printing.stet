@@ -1,10 +1,10 @@
 // Puts together a copy to send out: the puzzle for the solver, or its solution.
 import unicode
 import ./clue { Clue, Edition }
-import ./drawing
+import ./drawing { has_no_letters }
 import ./layout { Layout }
 import ./puzzle { Puzzle }
-import ./writing { list_lines }
+import ./writing { list_lines, written_list }
 
 fn needs_work(clue: Clue) -> Bool {
   clue.is_blank() or clue.wording.any(piece => piece is :reference(:by_answer(_) | :by_spelling(_)))
@@ -19,6 +19,10 @@ fn is_note(line: Str) -> Bool { unicode.trim(line).starts_with("//") }
 fn has_text(line: Str) -> Bool { not unicode.trim(line).is_empty() }
 
 fn title_lines(preamble: [Text], edition: Edition) -> List<Text> {
+  claim every line in result {
+    preamble.has(line) and (edition == :solution or not is_note(line))
+  }
+
   shown = preamble.filter(line => edition == :solution or not is_note(line))
   first = shown.find_where(line => has_text(line)) else return []
   last = shown.find_last_where(line => has_text(line)) else panic("some line has text")
@@ -29,17 +33,43 @@ fn headed(heading: Str, lines: [Text]) -> List<Text> {
   if lines.is_empty() { [] } else { ["{heading}"] + lines }
 }
 
-pub fn copy_text(puzzle: Puzzle, layout: Layout, edition: Edition) -> Text {
-  proved require layout.fits(puzzle.grid) and edition != :file
+spec fn written_part(heading: [u8], lines: [[u8]]) -> [[u8]] {
+  if lines.size == 0 { [] } else { [heading] + lines }
+}
 
-  banner: List<Text> = if is_unfinished(layout) { ["DRAFT"] } else { [] }
-  parts = [
-    banner,
+// These are the only lines that a solver may see.
+spec fn is_public(line: Str, puzzle: Puzzle, layout: Layout) -> Bool {
+  line is "DRAFT" | "Across" | "Down"
+    or (puzzle.preamble.has(line) and not is_note(line))
+    or has_no_letters(line)
+    or written_list(puzzle.grid, layout, :across, :puzzle).has(line)
+    or written_list(puzzle.grid, layout, :down, :puzzle).has(line)
+}
+
+fn copy_parts(puzzle: Puzzle, layout: Layout, edition: Edition) -> [List<Text>; 5] {
+  proved require layout.fits(puzzle.grid)
+
+  claim result[0].has("DRAFT") == is_unfinished(layout)
+  claim result[3] == written_part("Across", written_list(puzzle.grid, layout, :across, edition))
+  claim result[4] == written_part("Down", written_list(puzzle.grid, layout, :down, edition))
+  claim if edition == :puzzle {
+    every lines in result {
+      every line in lines { is_public(line, puzzle, layout) }
+    }
+  }
+
+  [
+    if is_unfinished(layout) { ["DRAFT"] } else { [] },
     title_lines(puzzle.preamble, edition),
     drawing.grid_lines(puzzle.grid, has_letters: edition == :solution),
     headed("Across", list_lines(puzzle.grid, layout, :across, edition)),
     headed("Down", list_lines(puzzle.grid, layout, :down, edition)),
   ]
+}
 
+pub fn copy_text(puzzle: Puzzle, layout: Layout, edition: Edition) -> Text {
+  proved require layout.fits(puzzle.grid) and edition != :file
+
+  parts = copy_parts(puzzle, layout, edition)
   parts.filter(lines => not lines.is_empty()).map(lines => lines.join("\n") + "\n").join("\n")
 }
