@@ -17,8 +17,6 @@ data Options {
   solution: Bool,  // print the solution with its notes, and leave the file as it is
   draft: Bool,     // print the puzzle or the solution even if it's unfinished
 }
-  where not (puzzle and solution), "give --puzzle or --solution, not both",
-    puzzle or solution or not draft, "--draft needs --puzzle or --solution"
 
 Options is cli.Cli { file as "FILE", dry_run as "-n --dry-run" }
 
@@ -75,6 +73,17 @@ fn print_copy(path: Path, edition: Edition, allows_draft: Bool) -> Text {
   remarks
 }
 
+// With these rules in a `where` on Options, `stet needs` can't tell that only FILE is touched.
+fn Options.check(self) {
+  if @puzzle and @solution {
+    fail cli.invalid("renumber", "give --puzzle or --solution, not both")
+  }
+
+  if @draft and not (@puzzle or @solution) {
+    fail cli.invalid("renumber", "--draft needs --puzzle or --solution")
+  }
+}
+
 fn run(options: Options) {
   claim if options.dry_run or options.puzzle or options.solution or options.draft {
     update_file never called
@@ -82,6 +91,7 @@ fn run(options: Options) {
 
   claim never uses files except [files.read, update_file]
 
+  options.check()
   path = options.file.path()
   remarks = if options.puzzle or options.solution {
     print_copy(path, if options.puzzle { :puzzle } else { :solution }, options.draft)
@@ -100,6 +110,7 @@ fn main() -> u8 {
   options = cli.read<Options>("renumber") catch e { return cli.report(e) }
   run(options) catch e {
     match e {
+      cli.Error(reason) => return cli.report(reason)
       Mistake(mistake) => {
         io.print_error("renumber: line {mistake.line}: {mistake.problem.message()}")
         return 1
