@@ -1,13 +1,14 @@
 # Notes
 
 ## Open questions
-None.
+- **What should `--puzzle` print for a reference above the grid whose answer is out of the grid?** The ticket asks for the corrected line, but that spells out an answer, against rule 9. So the puzzle has `[?]` there, as a clue's wording does. The same goes for words in braces that are spelled exactly as an answer on the shelf, since that's how an update leaves such a reference.
+- **Should that `[?]` make the puzzle unfinished?** It doesn't, since a note doesn't. So a puzzle can be printed with it, and only the run that spells the reference out reports it.
 
 ## Rules that must always hold
 1. No clue that I wrote is ever discarded, and its wording and note stay as I wrote them, apart from their references.
 2. Every entry in the grid belongs to exactly one clue or blank, and a clue's entries spell its answer.
 3. Every letter count matches its answer.
-4. A reference, in wording or in a note, points to the same answer afterwards as it did before.
+4. A reference, in wording, in a note or above the grid, points to the same answer afterwards as it did before.
 5. A reference says across or down whenever its number alone is ambiguous.
 6. My file is either fully updated or left as it was.
 7. Running the command again changes nothing.
@@ -16,6 +17,7 @@ None.
 10. A copy's labels, counts and references are those that updating the file would give, and each entry's number is in the square where it starts.
 11. Printing a copy never changes my file.
 12. An unfinished puzzle is only printed with `--draft`, and then says that it's a draft.
+13. Apart from its references, what's above the grid in my file stays byte for byte as I wrote it, with its spaces, blank lines, line endings and byte-order mark.
 
 ## Other rules
 - An entry is two or more white squares in a row. A grid needn't be square or symmetrical.
@@ -32,8 +34,11 @@ None.
 - A reference to a linked answer always means the whole answer, and is written with all its numbers. One that named only a later entry is pointed out in the report.
 - `12. See 5` under Down makes 12 down one of clue 5's old numbers, unless another label has it, or the line could belong to two clues. With no such line, the 12 in `5, 12` goes whichever way no other label's 12 does. So `{1 across}` goes to `3, 1` if no line is numbered 1, and is reported.
 - A reference whose numbers fit no clue, or two different answers, is a mistake in the file, and their order doesn't settle it. So is a brace in wording that isn't part of a reference.
-- In a note, only the innermost pair of braces can be a reference, and `{ CAT }` isn't spelled exactly as CAT.
-- A number in a listed line's note is reported in the run that spells it out. After that it's words like any others, so it isn't reported again, and only becomes a number when its answer is back with that spelling.
+- In a note or above the grid, only the innermost pair of braces can be a reference, and `{ CAT }` isn't spelled exactly as CAT.
+- A number in a listed line's note, or above the grid, is reported in the run that spells it out. After that it's words like any others, so it isn't reported again, and only becomes a number when its answer is back with that spelling.
+- Remarks on lines above the grid come first in the report.
+- Only LF ends a line above the grid, so a lone carriage return between braces there counts as a space.
+- Once the file is updated, a reference above the grid to a dropped blank can't be told from other words in braces, so the puzzle prints it as it stands.
 - A line such as `12. See 5`, with no answer, isn't a written clue. Those lines are dropped and made afresh.
 - Blank lines and spacing around a clue's parts are tidied, and an empty list's heading is left out. The lists' lines end as the file's first line does, with LF or CR LF, and a byte-order mark is kept.
 - A line in a list is a mistake if it has a carriage return with text on both sides. Spaces aren't text.
