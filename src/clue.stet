@@ -100,7 +100,7 @@ fn parse_note_reference(text: Str) -> Reference? {
 }
 
 // A brace that isn't part of a reference is kept among the words.
-fn parse_note(text: Str) -> List<Piece> {
+pub fn parse_note(text: Str) -> List<Piece> {
   var pieces = List<Piece>(), done = 0, opened: Int? = none
   for at, byte in text.bytes {
     if byte == '{' { opened = at }
@@ -213,7 +213,7 @@ spec fn shown_piece(piece: Piece, edition: Edition) -> [u8] {
   }
 }
 
-spec fn written_pieces(pieces: [Piece], edition: Edition) -> [u8] {
+pub spec fn written_pieces(pieces: [Piece], edition: Edition) -> [u8] {
   pieces.flat_map(piece => shown_piece(piece, edition))
 }
 
@@ -265,7 +265,7 @@ pub fn Reference.text(self) -> Text {
   }
 }
 
-fn pieces_text(pieces: [Piece], edition: Edition) -> Text {
+pub fn pieces_text(pieces: [Piece], edition: Edition) -> Text {
   claim result == written_pieces(pieces, edition)
 
   var text = ""

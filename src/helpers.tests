@@ -21,7 +21,7 @@ pub fn puzzle_of(picture: Str, lines: Str) -> Puzzle {
 // Returns the lists that are written for that puzzle, in the same form.
 pub fn renumbered(picture: Str, lines: Str) -> Text {
   puzzle = puzzle_of(picture, lines)
-  written = writing.file_text(puzzle, layout.renumber(puzzle))[puzzle.top.size..].lines()
+  written = writing.file_text(puzzle, layout.renumber(puzzle))[puzzle.grid_text.size..].lines()
   written.filter(line => not line.is_empty()).join("; ").trim_prefix("Across:; ")
 }
 

@@ -3,11 +3,12 @@ import ./clue { Clue, Piece }
 import ./grid { Grid, Name }
 import ./mistake { Mistake }
 import ./placing { spells_answers }
-import ./puzzle { Puzzle }
+import ./puzzle { Preamble, Puzzle }
 import ./references { NewNumbers, OldNumbers, is_unclear, keeps_answer, points_to }
 import ./seating { Run, Seating }
 
 pub data Layout {
+  preamble: Preamble,
   clues: List<Clue>,  // The puzzle's clues in their old order, and then the new blanks.
   seating: Seating,
   abandoned: Set<Size>,  // The clues whose search ran out of steps.
@@ -48,6 +49,18 @@ spec fn keeps_references(before: Clue, after: Clue, old_clues: [Clue], new_clues
     and keeps_answers(before.note_pieces(), after.note_pieces(), old_clues, new_clues)
 }
 
+// Each line has the same words, and references to the same answers.
+spec fn keeps_preamble(
+  before: Preamble,
+  after: Preamble,
+  old_clues: [Clue],
+  new_clues: [Clue],
+) -> Bool {
+  after.size == before.size and every at, pieces in before {
+    is_same_text(pieces, after[at]) and keeps_answers(pieces, after[at], old_clues, new_clues)
+  }
+}
+
 // The label names the run's entries in order, and the clue is in the list of the first. With no
 // entries, it has no label and is on the shelf.
 spec fn is_labeled(clue: Clue, grid: Grid, run: [Size]) -> Bool {
@@ -72,6 +85,10 @@ spec fn has_unclear_piece(pieces: [Piece], clues: [Clue]) -> Bool {
 
 spec fn has_unclear_reference(clue: Clue, clues: [Clue]) -> Bool {
   has_unclear_piece(clue.wording, clues) or has_unclear_piece(clue.note_pieces(), clues)
+}
+
+spec fn has_unclear_line(preamble: Preamble, clues: [Clue]) -> Bool {
+  any pieces in preamble { has_unclear_piece(pieces, clues) }
 }
 
 fn blank_for(grid: Grid, entry: Size) -> Clue {
@@ -126,30 +143,51 @@ fn repointed(clue: Clue, before: OldNumbers, after: NewNumbers) -> Clue {
   }
 }
 
+fn repointed_preamble(preamble: Preamble, before: OldNumbers, after: NewNumbers) -> Preamble {
+  proved require before.clues.size <= after.clues.size
+    and every at, old_clue in before.clues { after.clues[at].answer == old_clue.answer }
+
+  claim if succeeds { keeps_preamble(preamble, result, before.clues, after.clues) }
+  claim fails == has_unclear_line(preamble, before.clues)
+
+  var lines = Preamble()
+  for index, pieces in preamble {
+    lines.push(followed(pieces, before, after) catch problem {
+      fail Mistake { line: index + 1, problem }
+    })
+  }
+
+  lines
+}
+
 // `clues` are the old clues with their new labels, and then the new blanks.
-fn all_repointed(old_clues: [Clue], clues: [Clue]) -> List<Clue> {
+fn all_repointed(preamble: Preamble, old_clues: [Clue], clues: [Clue]) -> (Preamble, List<Clue>) {
   proved require old_clues.size <= clues.size
     and every at, clue in old_clues { clues[at].answer == clue.answer }
 
+  claim if succeeds { keeps_preamble(preamble, result.0, old_clues, result.1) }
   claim if succeeds {
-    result.size == clues.size and every at, clue in clues {
-      is_same_clue(clue, result[at])
-        and result[at].label == clue.label
-        and result[at].list == clue.list
-        and keeps_references(clue, result[at], old_clues, result)
+    result.1.size == clues.size and every at, clue in clues {
+      is_same_clue(clue, result.1[at])
+        and result.1[at].label == clue.label
+        and result.1[at].list == clue.list
+        and keeps_references(clue, result.1[at], old_clues, result.1)
     }
   }
 
-  claim fails == any clue in clues { has_unclear_reference(clue, old_clues) }
+  claim fails
+    == (has_unclear_line(preamble, old_clues)
+      or any clue in clues { has_unclear_reference(clue, old_clues) })
 
   before = OldNumbers.new(old_clues)
   after = NewNumbers.new(clues)
+  new_preamble = repointed_preamble(preamble, before, after)
   new_clues = clues.map(clue => repointed(clue, before, after))
   prove every at, clue in clues { keeps_references(clue, new_clues[at], old_clues, new_clues) } by {
     only_labels_matter(clue, new_clues[at], old_clues, clues, new_clues)
   }
 
-  new_clues
+  (new_preamble, new_clues)
 }
 
 // Where a reference points depends only on the clues' labels and answers.
@@ -182,8 +220,14 @@ pub fn renumber(puzzle: Puzzle) -> Layout {
     }
   }
 
+  claim if succeeds {
+    keeps_preamble(puzzle.preamble, result.preamble, puzzle.clues, result.clues)
+  }
+
   // It never guesses, and refuses nothing else.
-  claim fails == any clue in puzzle.clues { has_unclear_reference(clue, puzzle.clues) }
+  claim fails
+    == (has_unclear_line(puzzle.preamble, puzzle.clues)
+      or any clue in puzzle.clues { has_unclear_reference(clue, puzzle.clues) })
 
   grid = puzzle.grid
   placed = placing.place(grid, puzzle.clues)
@@ -212,7 +256,8 @@ pub fn renumber(puzzle: Puzzle) -> Layout {
     clues[at].wording.size == 0 and clues[at].note is none
   }
 
-  Layout { clues: all_repointed(puzzle.clues, clues), seating, abandoned: placed.abandoned }
+  (preamble, new_clues) = all_repointed(puzzle.preamble, puzzle.clues, clues)
+  Layout { preamble, clues: new_clues, seating, abandoned: placed.abandoned }
 }
 
 // A solver who looks up a reference's numbers in the grid is never sent to the wrong letters, and

@@ -465,3 +465,77 @@ test "a copy is refused for a mistake in the file, even as a draft" with scenari
       == CommandResult { exit_code: 1, stderr }
   })
 }
+
+const moved_pets = """
+  Across:
+  1. Pet (3) = CAT
+  3. Little one (3) = TOT
+
+  Down:
+  2. Embarrassed compiler's dog (3,6) = RED SETTER
+  4. Pouch (3) = SAC
+
+  """
+
+const settled_pets = """
+  Across:
+  1. See 3
+  4. Pet (3) = CAT
+
+  Down:
+  1. Pouch (3) = SAC
+  2. Little one (3) = TOT
+  3, 1 across. Embarrassed compiler's dog (3,6) = RED SETTER
+
+  """
+
+const pets_grid = "\nGrid:\nSETTER\nA#O##E\nCAT##D\n\n"
+
+test "references above the grid follow their answers, and other numbers stay" with scenarios {
+  before = "Pets No. 3, by Ada\nThe answers to \{1} and \{2d} are pets, and 2 others aren't.\n"
+  after = before.replace("\{1} and \{2d}", "\{4} and \{3, 1 across}")
+  with_tool(() => expect_updated(before + pets_grid + moved_pets, after + pets_grid + settled_pets))
+}
+
+test "references above the grid follow answers that swap numbers" with scenarios {
+  with_tool(
+    () => expect_updated(
+      "\{1} is chased by \{2}.\nGrid:\nDOG#CAT\n\nAcross:\n1. Pet (3) = CAT\n2. Hound (3) = DOG\n",
+      "\{2} is chased by \{1}.\nGrid:\nDOG#CAT\n\nAcross:\n1. Hound (3) = DOG\n2. Pet (3) = CAT\n",
+    )
+  )
+}
+
+const lone_cat = "Grid:\nCAT\n\nAcross:\n1. Pet (3) = CAT\n"
+const shelved_dog = "\nShelf:\n?. Hound (3) = DOG\n"
+
+test "a reference above the grid is spelled out while its answer is away" with scenarios {
+  with_tool(
+    () => expect_updated(
+      "Tiny\n// \{2} is the theme\n{lone_cat}2. Hound (3) = DOG\n",
+      "Tiny\n// \{DOG} is the theme\n{lone_cat}{shelved_dog}",
+    )
+  )
+}
+
+test "only an exact answer above the grid becomes a number, and other bytes stay" with scenarios {
+  rest =
+    " is no \{dog}, \{s}CAT or \{ DOG }  \n\n\nSee \{1\n} too\t\n{cat_and_dog}1. Pet (3) = CAT\n"
+  with_tool(
+    () => expect_updated(
+      "\u{feff}  \{DOG}{rest}{shelved_dog}".replace("\n", "\r\n"),
+      "\u{feff}  \{2}{rest}2. Hound (3) = DOG\n".replace("\n", "\r\n"),
+    )
+  )
+}
+
+test "a number above the grid that can't be followed is refused, with its line" with scenarios {
+  huge = "9".repeat(20)
+  (inside, message) = each(
+    ("9", "no clue is numbered \{9}, so write the answer between the braces"),
+    ("1", "\{1} fits more than one clue, so add across or down, or write the answer"),
+    (huge, "\{{huge}} isn't a reference, such as \{5}, \{5 down} or \{ANSWER}"),
+  )
+  top = "Tiny\n\n{each("", "// ")}Start at \{{inside}}.\n"
+  with_tool(() => expect_refused("{top}{lone_cat}Down:\n1. Bully = COW\n", "line 3: {message}"))
+}

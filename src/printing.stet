@@ -1,6 +1,6 @@
 // Puts together a copy to send out: the puzzle for the solver, or its solution.
 import unicode
-import ./clue { Clue, Edition }
+import ./clue { Clue, Edition, pieces_text }
 import ./drawing { has_no_letters }
 import ./layout { Layout }
 import ./puzzle { Puzzle }
@@ -17,6 +17,16 @@ pub fn is_unfinished(layout: Layout) -> Bool {
 fn is_note(line: Str) -> Bool { unicode.trim(line).starts_with("//") }
 
 fn has_text(line: Str) -> Bool { not unicode.trim(line).is_empty() }
+
+// Joining or converting files can leave several byte-order marks and CRs on a line.
+fn bare_line(line: Str) -> Text {
+  (_, unmarked) = unicode.split_prefix_where(line, c => c == '\u{feff}')
+  unicode.split_suffix_where(unmarked, c => c == '\r').0
+}
+
+fn preamble_lines(layout: Layout) -> List<Text> {
+  layout.preamble.map(pieces => bare_line(pieces_text(pieces, :file)))
+}
 
 fn title_lines(preamble: [Text], edition: Edition) -> List<Text> {
   claim every line in result {
@@ -40,7 +50,7 @@ spec fn written_part(heading: [u8], lines: [[u8]]) -> [[u8]] {
 // These are the only lines that a solver may see.
 spec fn is_public(line: Str, puzzle: Puzzle, layout: Layout) -> Bool {
   line is "DRAFT" | "Across" | "Down"
-    or (puzzle.preamble.has(line) and not is_note(line))
+    or (preamble_lines(layout).has(line) and not is_note(line))
     or has_no_letters(line)
     or written_list(puzzle.grid, layout, :across, :puzzle).has(line)
     or written_list(puzzle.grid, layout, :down, :puzzle).has(line)
@@ -60,7 +70,7 @@ fn copy_parts(puzzle: Puzzle, layout: Layout, edition: Edition) -> [List<Text>; 
 
   [
     if is_unfinished(layout) { ["DRAFT"] } else { [] },
-    title_lines(puzzle.preamble, edition),
+    title_lines(preamble_lines(layout), edition),
     drawing.grid_lines(puzzle.grid, has_letters: edition == :solution),
     headed("Across", list_lines(puzzle.grid, layout, :across, edition)),
     headed("Down", list_lines(puzzle.grid, layout, :down, edition)),

@@ -27,8 +27,8 @@ test "the lists have the file's order, labels and pointers" {
 }
 
 test "notes above the grid go before blank lines are dropped, and only from the puzzle" {
-  preamble = " \n// a\n\t\n Prize \{1} \n\t\u{a0}// b\n \nhttp://c // d\n\n//\n\n"
-  expect title_of(preamble, :puzzle) == " Prize \{1} \n \nhttp://c // d\n\n"
+  preamble = " \n// a\n\t\n Prize \{1st} \n\t\u{a0}// b\n \nhttp://c // d\n\n//\n\n"
+  expect title_of(preamble, :puzzle) == " Prize \{1st} \n \nhttp://c // d\n\n"
   expect title_of(preamble, :solution) == preamble.trim_prefix(" \n")
   expect title_of(each("", "\n \n", "\n// a\n\n"), :puzzle) == ""
 }

@@ -1,14 +1,17 @@
 // Reads a clue file: any text, then the grid, and then the lists of clues.
 import unicode
 import ./answer
-import ./clue { Clue, Line, Pointer }
+import ./clue { Clue, Line, Piece, Pointer, parse_note }
 import ./grid { Direction, Grid, Square }
 import ./mistake { Mistake, Problem }
 import ./pointers { complete_labels }
 
+// The lines above "Grid:", each read as a note. Their words keep every byte but the final LF.
+pub type Preamble = List<List<Piece>>
+
 pub data Puzzle {
-  top: Text,             // The lines down to the grid's last row, which are never changed.
-  preamble: List<Text>,  // The lines above "Grid:".
+  preamble: Preamble,
+  grid_text: Text,  // The lines from "Grid:" to the grid's last row, which are never changed.
   line_ending: Text,
   grid: Grid,
   clues: List<Clue>,
@@ -51,10 +54,13 @@ fn parse_row(line: Str, rows_above: [List<Square>]) -> List<Square> {
   row
 }
 
-// Joining or converting files can leave byte-order marks and CRs that `lines` doesn't drop.
-fn bare_line(line: Str) -> Text {
-  (_, unmarked) = unicode.split_prefix_where(line, c => c == '\u{feff}')
-  unicode.split_suffix_where(unmarked, c => c == '\r').0
+fn parse_preamble(lines: [Str]) -> Preamble {
+  var preamble = Preamble()
+  for index, line in lines {
+    preamble.push(parse_note(line) catch problem { fail Mistake { line: index + 1, problem } })
+  }
+
+  preamble
 }
 
 pub fn Puzzle.parse(text: Str) -> Puzzle {
@@ -91,8 +97,8 @@ pub fn Puzzle.parse(text: Str) -> Puzzle {
 
   // The top is cut from the text, since `lines` drops each CR and a byte-order mark.
   raw_lines = text.split('\n').list()
-  top = raw_lines[..top_size].join("\n")
+  preamble = parse_preamble(raw_lines[..preamble_size])
+  grid_text = raw_lines[preamble_size..top_size].join("\n")
     + if top_size < raw_lines.size { "\n" } else { line_ending }
-  preamble = lines[..preamble_size].map(line => bare_line(line))
-  Puzzle { top, preamble, line_ending, grid: Grid.new(rows), clues }
+  Puzzle { preamble, grid_text, line_ending, grid: Grid.new(rows), clues }
 }

@@ -15,7 +15,8 @@ test "a file has a top, a grid and lists" {
     Across:
     3. Road = WAY
     """)
-  expect puzzle.top == "Prize 12, by Ada\n\ngrid:\nC A T\no # o\nW A Y\n"
+  expect puzzle.preamble == [[:words("Prize 12, by Ada")], [:words("")]]
+  expect puzzle.grid_text == "grid:\nC A T\no # o\nW A Y\n"
   expect puzzle.grid.entries.size == 4
   expect puzzle.clues.map(clue => clue.line) == [9, 12, 14]
   expect puzzle.clues[0].list == :down and puzzle.clues[1].list is none
@@ -86,6 +87,6 @@ test "a CR anywhere in a list is refused if it has text on both sides, and is ot
 }
 
 test "a CR may be inside a line that's above the lists" {
-  top = "Prize\r12\nGrid:\nC\rAT\n"
-  expect Puzzle.parse(top).top == top
+  puzzle = Puzzle.parse("Prize\r12\nGrid:\nC\rAT\n")
+  expect puzzle.preamble == [[:words("Prize\r12")]] and puzzle.grid_text == "Grid:\nC\rAT\n"
 }

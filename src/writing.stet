@@ -1,5 +1,5 @@
 // Writes a renumbered clue file, and the lists that its printed copies share with it.
-import ./clue { Edition, written_line }
+import ./clue { Edition, pieces_text, written_line, written_pieces }
 import ./grid { Direction, Grid, written_name }
 import ./layout { Layout }
 import ./puzzle { Puzzle, Section }
@@ -133,9 +133,13 @@ pub fn file_text(puzzle: Puzzle, layout: Layout) -> Text {
   proved require layout.fits(puzzle.grid)
 
   claim result
-    == puzzle.top + written_lists(puzzle.grid, layout).flat_map(line => line + puzzle.line_ending)
+    == layout.preamble.flat_map(pieces => written_pieces(pieces, :file) + "\n")
+      + puzzle.grid_text
+      + written_lists(puzzle.grid, layout).flat_map(line => line + puzzle.line_ending)
 
-  var text = copy puzzle.top
+  var text = ""
+  for pieces in layout.preamble { text.add(pieces_text(pieces, :file) + "\n") }
+  text.add(puzzle.grid_text)
   for line in file_lines(puzzle, layout) { text.add(line + puzzle.line_ending) }
   text
 }
