@@ -38,7 +38,7 @@ pub fn Clue.is_new_blank(self) -> Bool { not @is_written() and @label.is_empty()
 
 pub fn Clue.note_pieces(self) -> [Piece] { @note else [] }
 
-fn references_in(pieces: [Piece]) -> List<Reference> {
+pub fn references_in(pieces: [Piece]) -> List<Reference> {
   pieces.filter_map(piece => if piece is :reference(reference) { reference } else { none })
 }
 

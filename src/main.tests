@@ -494,7 +494,11 @@ const pets_grid = "\nGrid:\nSETTER\nA#O##E\nCAT##D\n\n"
 test "references above the grid follow their answers, and other numbers stay" with scenarios {
   before = "Pets No. 3, by Ada\nThe answers to \{1} and \{2d} are pets, and 2 others aren't.\n"
   after = before.replace("\{1} and \{2d}", "\{4} and \{3, 1 across}")
-  with_tool(() => expect_updated(before + pets_grid + moved_pets, after + pets_grid + settled_pets))
+  with_tool(() => {
+    write_file("in", before + pets_grid + moved_pets)
+    expect run_command("-n in").stderr.ends_with(" 2 references corrected\n")
+    expect_updated(before + pets_grid + moved_pets, after + pets_grid + settled_pets)
+  })
 }
 
 test "references above the grid follow answers that swap numbers" with scenarios {
@@ -538,4 +542,27 @@ test "a number above the grid that can't be followed is refused, with its line" 
   )
   top = "Tiny\n\n{each("", "// ")}Start at \{{inside}}.\n"
   with_tool(() => expect_refused("{top}{lone_cat}Down:\n1. Bully = COW\n", "line 3: {message}"))
+}
+
+test "references above the grid are counted and remarked on, by their lines" with scenarios {
+  top = "\{1, 2} stays, as do \{COW} and \{s}.\n\n// \{4} and \{2}\n\{CAT}\n"
+  lists = "1, 2. a (3,6) = RED SETTER\n3. Flees \{4} (3) = CAT\n4. c (3) = DOG\n"
+  with_tool(() => {
+    write_file("in", "{top}Grid:\nRED#SETTER#CAT\nAcross:\n{lists}")
+    expect run_command("in").stderr == """
+      line 3: \{2} was part of RED SETTER, and now means all of it
+      line 3: refers to \{DOG}, which isn't an answer in the grid
+      3 across (CAT): refers to \{DOG}, which isn't an answer in the grid
+      DOG: shelved
+      0 clues renumbered, 4 references corrected
+
+      """
+
+    // As in a note, the {DOG} above the grid is now just words.
+    expect run_command("in").stderr == """
+      3 across (CAT): refers to \{DOG}, which isn't an answer in the grid
+      0 clues renumbered, 0 references corrected
+
+      """
+  })
 }

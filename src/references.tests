@@ -1,5 +1,9 @@
 import ./helpers { renumbered, reported }
+import ./layout { renumber }
 import ./mistake { Mistake }
+import ./puzzle { Puzzle }
+import ./report
+import ./writing
 
 const square = "CAT/O#O/WAY"
 
@@ -128,4 +132,48 @@ test "just a note's references are corrected and counted, on any line" (jottings
   remarks = reported(picture, noted)
   expect remarks.contains("renumbered, {corrected} reference")
   expect remarks.count("\{") == broken and remarks.count("refers to \{HEN}") == broken
+}
+
+// What may come between two jottings above the grid. No reference runs over a line's end.
+table Filler | text: Str {
+  nothing    | ""
+  spaces     | " \t\u{a0}"
+  mark       | "\u{feff}"
+  cr         | "\r"
+  lf         | "\n"
+  cr_lf      | "\r\n"
+  note       | "\n// "
+  cut_number | "\{1\n}"
+  cut_answer | "\{CAT\r\n}"
+}
+
+test "above the grid, just the references are corrected, and every other byte stays" (
+  parts: List<(Filler, Jotting)>,
+) {
+  set_time_limit(120s)
+  grid = "\nGrid:\nCAT#DOG#OWL#RESIGN\n"
+  lists = "Across:\n1. a = DOG\n2. b = CAT\n3. c = HEN\n4. d = Re-sign\n"
+  var before = "", after = "", broken = List<Text>()
+  for (filler, jotting) in parts {
+    before.add(filler.text + jotting.before)
+    after.add(filler.text + jotting.after)
+    if jotting == :displaced {
+      broken.push(
+        "line {before.count("\n") + 1}: refers to \{HEN}, which isn't an answer in the grid"
+      )
+    }
+  }
+
+  puzzle = Puzzle.parse(before + grid + lists)
+  layout = renumber(puzzle)
+  text = writing.file_text(puzzle, layout)
+  expect text.starts_with(after + grid)
+
+  corrected = parts.count(((_, jotting)) => jotting.before != jotting.after)
+  remarks = report.describe(puzzle, layout)
+  expect remarks.contains("renumbered, {corrected} reference")
+  expect remarks.lines().filter(line => line.starts_with("line ")).map(line => copy line) == broken
+
+  updated = Puzzle.parse(text)
+  expect writing.file_text(updated, renumber(updated)) == text
 }

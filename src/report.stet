@@ -1,5 +1,5 @@
 // Tells the setter what has changed, and what she has left to do.
-import ./clue { Clue, Reference }
+import ./clue { Clue, Reference, references_in }
 import ./grid { names_text }
 import ./layout { Layout }
 import ./puzzle { Puzzle }
@@ -48,9 +48,9 @@ fn changes(before: Clue, after: Clue) -> List<Text> {
 }
 
 // The setter may have meant only that entry's word, in which case her clue no longer works.
-fn widened_references(clue: Clue, clues: [Clue], numbers: OldNumbers) -> List<Text> {
+fn widened_references(references: [Reference], clues: [Clue], numbers: OldNumbers) -> List<Text> {
   var remarks = List<Text>()
-  for reference in clue.references() {
+  for reference in references {
     :by_number(names) = reference else continue
     target = clues[numbers.find(names) catch _ { panic("every reference has been followed") }]
     if not names.any(name => name.agrees_with(target.label[0])) {
@@ -63,11 +63,24 @@ fn widened_references(clue: Clue, clues: [Clue], numbers: OldNumbers) -> List<Te
   remarks
 }
 
-fn work_left(clue: Clue) -> List<Text> {
-  if clue.list is none { return [] }
-  var remarks = clue.references()
+fn broken_references(references: [Reference]) -> List<Text> {
+  references
     .filter(reference => reference is :by_answer(_))
     .map(reference => "refers to {reference.text()}, which isn't an answer in the grid")
+}
+
+fn count_corrected(before: [Reference], after: [Reference]) -> Int {
+  var corrected = 0
+  for at, reference in before {
+    if reference != after[at] { corrected += 1 }
+  }
+
+  corrected
+}
+
+fn work_left(clue: Clue) -> List<Text> {
+  if clue.list is none { return [] }
+  var remarks = broken_references(clue.references())
   if clue.is_blank() { remarks.push("needs a clue") }
   remarks
 }
@@ -76,16 +89,21 @@ fn work_left(clue: Clue) -> List<Text> {
 pub fn describe(puzzle: Puzzle, layout: Layout) -> Text {
   numbers = OldNumbers.new(puzzle.clues)
   var report = "", moved = 0, corrected = 0
+  for index, pieces in puzzle.preamble {
+    (before, after) = (references_in(pieces), references_in(layout.preamble[index]))
+    corrected += count_corrected(before, after)
+    for remark in widened_references(before, puzzle.clues, numbers) + broken_references(after) {
+      report.add("line {index + 1}: {remark}\n")
+    }
+  }
+
   for at, after in layout.clues {
     var remarks = List<Text>()
     if puzzle.clues.get(at) is some(before) {
-      remarks += changes(before, after) + widened_references(before, puzzle.clues, numbers)
+      old_references = before.references()
+      remarks += changes(before, after) + widened_references(old_references, puzzle.clues, numbers)
       if after.list is not none and has_moved(before, after) { moved += 1 }
-
-      new_references = after.references()
-      for index, reference in before.references() {
-        if reference != new_references[index] { corrected += 1 }
-      }
+      corrected += count_corrected(old_references, after.references())
     }
 
     if after.list is none and layout.abandoned.has(at) {
