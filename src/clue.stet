@@ -196,7 +196,7 @@ pub fn Line.parse(text: Str, line: Int, list: Direction?) -> Line {
   :clue(Clue { line, list, label, wording: parse_wording(wording), count, answer, note })
 }
 
-spec fn written_piece(piece: Piece) -> [u8] {
+pub spec fn written_piece(piece: Piece) -> [u8] {
   match piece {
     :words(words) => words.bytes
     :reference(:by_number(names)) => ['{'] + written_names(names) + ['}']
@@ -205,7 +205,7 @@ spec fn written_piece(piece: Piece) -> [u8] {
 }
 
 // In a copy, numbers lose their braces. The puzzle hides an answer that's spelled out.
-spec fn shown_piece(piece: Piece, edition: Edition) -> [u8] {
+pub spec fn shown_piece(piece: Piece, edition: Edition) -> [u8] {
   match (piece, edition) {
     (:reference(:by_number(names)), :puzzle | :solution) => written_names(names)
     (:reference(_), :puzzle) => "[?]"

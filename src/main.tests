@@ -566,3 +566,15 @@ test "references above the grid are counted and remarked on, by their lines" wit
       """
   })
 }
+
+test "a copy has the corrected lines above the grid, with no braces on numbers" with scenarios {
+  top =
+    "Pets No. 3, by Ada\n// hardest: \{3}\n\{1} and \{2d} are a \{kind} of pet, unlike \{SAC}.\n"
+  (option, note) = each(("--puzzle", ""), ("--solution", "// hardest: 2\n"))
+  title = "Pets No. 3, by Ada\n{note}4 and 3, 1 across are a \{kind} of pet, unlike 1 down.\n\n"
+  with_tool(() => {
+    write_file("bare", pets_grid + moved_pets)
+    rest = run_command("{option} bare").stdout
+    expect_printed(option, top + pets_grid + moved_pets, title + rest)
+  })
+}

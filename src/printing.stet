@@ -1,6 +1,6 @@
 // Puts together a copy to send out: the puzzle for the solver, or its solution.
 import unicode
-import ./clue { Clue, Edition, pieces_text }
+import ./clue { Clue, Edition, Piece, pieces_text, shown_piece, written_piece }
 import ./drawing { has_no_letters }
 import ./layout { Layout }
 import ./puzzle { Puzzle }
@@ -24,16 +24,63 @@ fn bare_line(line: Str) -> Text {
   unicode.split_suffix_where(unmarked, c => c == '\r').0
 }
 
-fn preamble_lines(layout: Layout) -> List<Text> {
-  layout.preamble.map(pieces => bare_line(pieces_text(pieces, :file)))
+spec fn is_on_shelf(spelling: Str, clues: [Clue]) -> Bool {
+  any clue in clues {
+    clue.list is none and clue.is_written() and clue.answer.spelling == spelling
+  }
+}
+
+fn shelved_spellings(clues: [Clue]) -> Set<Text> {
+  claim every spelling: Text { result.has(spelling) == is_on_shelf(spelling, clues) }
+
+  var spellings = Set<Text>()
+  for clue in clues {
+    if clue.list is none and clue.is_written() { spellings.add(clue.answer.spelling) }
+  }
+
+  spellings
+}
+
+// Words in braces above the grid are printed as they are, unless they spell an answer on the shelf.
+// That's how an earlier run leaves a reference to it, so the puzzle has to hide them.
+spec fn shown_above_grid(piece: Piece, clues: [Clue], edition: Edition) -> [u8] {
+  if piece is :reference(:by_spelling(answer)) and not is_on_shelf(answer.spelling, clues) {
+    return written_piece(piece)
+  }
+
+  shown_piece(piece, edition)
+}
+
+fn preamble_line(pieces: [Piece], shelved: Set<Text>, edition: Edition) -> Text {
+  var text = ""
+  for piece in pieces {
+    is_aside = piece is :reference(:by_spelling(answer)) and not shelved.has(answer.spelling)
+    text.add(pieces_text([piece], if is_aside { :file } else { edition }))
+  }
+
+  text
+}
+
+fn preamble_lines(layout: Layout, edition: Edition) -> List<Text> {
+  claim result.size == layout.preamble.size and every at, pieces in layout.preamble {
+    result[at] == pieces.flat_map(piece => shown_above_grid(piece, layout.clues, edition))
+  }
+
+  shelved = shelved_spellings(layout.clues)
+  layout.preamble.map(pieces => preamble_line(pieces, shelved, edition))
+}
+
+spec fn is_one_of(line: Str, preamble: [Text]) -> Bool {
+  any written in preamble { line == bare_line(written) }
 }
 
 fn title_lines(preamble: [Text], edition: Edition) -> List<Text> {
   claim every line in result {
-    preamble.has(line) and (edition == :solution or not is_note(line))
+    is_one_of(line, preamble) and (edition == :solution or not is_note(line))
   }
 
-  shown = preamble.filter(line => edition == :solution or not is_note(line))
+  shown =
+    preamble.map(line => bare_line(line)).filter(line => edition == :solution or not is_note(line))
   first = shown.find_where(line => has_text(line)) else return []
   last = shown.find_last_where(line => has_text(line)) else panic("some line has text")
   copy shown[first..last + 1]
@@ -50,7 +97,7 @@ spec fn written_part(heading: [u8], lines: [[u8]]) -> [[u8]] {
 // These are the only lines that a solver may see.
 spec fn is_public(line: Str, puzzle: Puzzle, layout: Layout) -> Bool {
   line is "DRAFT" | "Across" | "Down"
-    or (preamble_lines(layout).has(line) and not is_note(line))
+    or (is_one_of(line, preamble_lines(layout, :puzzle)) and not is_note(line))
     or has_no_letters(line)
     or written_list(puzzle.grid, layout, :across, :puzzle).has(line)
     or written_list(puzzle.grid, layout, :down, :puzzle).has(line)
@@ -70,7 +117,7 @@ fn copy_parts(puzzle: Puzzle, layout: Layout, edition: Edition) -> [List<Text>; 
 
   [
     if is_unfinished(layout) { ["DRAFT"] } else { [] },
-    title_lines(preamble_lines(layout), edition),
+    title_lines(preamble_lines(layout, edition), edition),
     drawing.grid_lines(puzzle.grid, has_letters: edition == :solution),
     headed("Across", list_lines(puzzle.grid, layout, :across, edition)),
     headed("Down", list_lines(puzzle.grid, layout, :down, edition)),

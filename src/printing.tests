@@ -72,3 +72,21 @@ test "an unfinished copy starts with a part that says so" {
   expect copy_of("Prize\nGrid:\nAT", each(:puzzle, :solution)).starts_with("DRAFT\n\nPrize\n\n+")
   expect copy_of("Grid:\nAT", each(:puzzle, :solution)).starts_with("DRAFT\n\n+")
 }
+
+test "above the grid, the puzzle hides an answer that's spelled out, before and after an update" {
+  top = "\{1}, \{2}, \{DOG}, \{dog}, \{COW}, \{s}CAT, \{\{CAT}}\n"
+  puzzle = Puzzle.parse("{top}Grid:\nCAT\nAcross:\n1. Pet = CAT\n2. Hound = DOG")
+  updated = Puzzle.parse(writing.file_text(puzzle, renumber(puzzle)))
+  for version in [puzzle, updated] {
+    expect copy_text(version, renumber(version), :puzzle)
+      .starts_with("1, [?], [?], \{dog}, \{COW}, \{s}CAT, \{1}\n\n+")
+    expect copy_text(version, renumber(version), :solution)
+      .starts_with("1, \{DOG}, \{DOG}, \{dog}, \{COW}, \{s}CAT, \{1}\n\n+")
+  }
+}
+
+test "above the grid, the puzzle hides a blank's answer as it leaves the grid" {
+  blank = "2. = DOG{each("", " // hound?")}"
+  expect copy_of("\{2}\nGrid:\nCAT\nAcross:\n1. Pet = CAT\n{blank}", :puzzle)
+    .starts_with("[?]\n\n+")
+}
