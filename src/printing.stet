@@ -51,23 +51,26 @@ spec fn shown_above_grid(piece: Piece, clues: [Clue], edition: Edition) -> [u8] 
   shown_piece(piece, edition)
 }
 
-fn preamble_line(pieces: [Piece], shelved: Set<Text>, edition: Edition) -> Text {
-  var text = ""
-  for piece in pieces {
-    is_aside = piece is :reference(:by_spelling(answer)) and not shelved.has(answer.spelling)
-    text.add(pieces_text([piece], if is_aside { :file } else { edition }))
-  }
-
-  text
-}
-
 fn preamble_lines(layout: Layout, edition: Edition) -> List<Text> {
   claim result.size == layout.preamble.size and every at, pieces in layout.preamble {
     result[at] == pieces.flat_map(piece => shown_above_grid(piece, layout.clues, edition))
   }
 
   shelved = shelved_spellings(layout.clues)
-  layout.preamble.map(pieces => preamble_line(pieces, shelved, edition))
+  var lines = List<Text>()
+  for pieces in layout.preamble {
+    var text = ""
+    for at, piece in pieces {
+      invariant text == pieces[..at].flat_map(done => shown_above_grid(done, layout.clues, edition))
+
+      is_aside = piece is :reference(:by_spelling(answer)) and not shelved.has(answer.spelling)
+      text.add(pieces_text([piece], if is_aside { :file } else { edition }))
+    }
+
+    lines.push(text)
+  }
+
+  lines
 }
 
 spec fn is_one_of(line: Str, preamble: [Text]) -> Bool {
