@@ -5,7 +5,7 @@ import ./mistake { Mistake }
 import ./printing
 import ./puzzle { Puzzle }
 import ./report
-import ./setter { Draft, Habit, Setter, Shortcut }
+import ./setter { Citation, Draft, Habit, Setter, Shortcut }
 import ./solver {
   Light, Line, Page, can_spell, count_for, height, letters_in, lights_of, look_up, spelled,
   split_references, width,
@@ -160,6 +160,39 @@ test "the rules hold through two changes of grid, and back again" (
   }
 
   _ = checked_run(squares_of(original), lists, author.drafts())
+}
+
+test "references above the grid keep their answers through two changes of grid, and back again" (
+  original: Cells,
+  habits: Habits,
+  citations: [Citation; 3],
+  changes: [[(u8, Cell); 3]; 2],
+) {
+  set_time_limit(120s)
+  author = Setter(lights_of(squares_of(original)), habits)
+  (written, targets) = author.preamble(citations)
+  var cells = original, grids = List<Text>()
+  for change in changes {
+    for (at, cell) in change { cells[at % 20] = cell }
+    grids.push(squares_of(cells))
+  }
+
+  var preamble = copy written, lists = author.lists()
+  for squares in grids + [squares_of(original)] {
+    puzzle = Puzzle.parse(preamble + top_for(squares) + lists)
+    text = writing.file_text(puzzle, layout.renumber(puzzle))
+    (new_preamble, some(new_lists)) = text.cut_text(top_for(squares)) else panic("no grid")
+    expect new_lists == run_on(squares, lists)
+
+    lights = lights_of(squares)
+    page = solver.read_page(new_lists, lights)
+    (words, references) = split_references(new_preamble)
+    expect words == split_references(written).0
+    for at, target in targets { expect_note_reference(references[at], target, page, lights) }
+
+    preamble = new_preamble
+    lists = new_lists
+  }
 }
 
 test "with the same grid, nothing moves and no blank is added" (cells: Cells, habits: Habits) {

@@ -16,7 +16,7 @@ table Joint | text: Str {
 
 // What a reference gives: its clue's whole label, any one light of it, or its answer.
 type Form = label | light(u8) | answer
-data Citation { target: u8, form: Form, style: Style }
+pub data Citation { target: u8, form: Form, style: Style }
 
 // What she does with one light. The last five only matter if it's the first of its answer.
 pub data Habit {
@@ -172,6 +172,13 @@ fn Setter.line(self, run: [Light]) -> Text {
   }
 
   line
+}
+
+// Writes a line above the grid for each citation. Returns them with the answers that they refer to.
+pub fn Setter.preamble(self, citations: [Citation]) -> (Text, List<Text>) {
+  if @runs.is_empty() { return ("", []) }
+  lines = citations.map(citation => " Not 1 but \{{@note_reference(citation)}} \r\n")
+  ("Prize 12\n" + lines.join(""), citations.map(citation => @answer(@cited_run(citation))))
 }
 
 // How much a label says of a later light, and whether a first light's answer has any lines yet.

@@ -81,3 +81,18 @@ awk -F '|' -v written="$written" '
   }
   END { exit found != written }' printed
 cmp restored original
+
+# Above the grid, a line for each clue follows its answer, and leaves the lists as they'd be anyway.
+sed -nE 's/^[0-9].*Clue (\{[^}]*\}).* = ([A-Z]+) .*/Theme \1 is \2/p' original > preamble
+test "$(wc -l < preamble)" -eq "$written"
+{ cat preamble; grid 1; sed -n '/^Across:/,$p' original; } > themed
+"$PROGRAM" themed 2> report
+sed -n '/^Grid:/,$p' themed | cmp - clues
+sed -nE 's/^[0-9?].*Clue (\{[^}]*\}).* = ([A-Z]+) .*/Theme \1 is \2/p' clues | sort > expected
+sed '/^Grid:/,$d' themed | sort | cmp - expected
+
+# The puzzle hides just the references that are spelled out, and has no braces.
+hidden=$(grep -c '^Theme {[A-Z]' themed)
+"$PROGRAM" --puzzle --draft themed > printed 2> report
+test "$(grep -c '^Theme \[?\]' printed)" = "$hidden"
+test "$(grep -c '^Theme [0-9]' printed)" = "$((written - hidden))"
