@@ -51,7 +51,7 @@ Shelf:
 ```
 
 ## The file
-- It's UTF-8. Anything above `Grid:` is yours, and is never changed.
+- It's UTF-8. Anything above `Grid:` is yours, and only its references are ever changed.
 - The grid has a letter or `#` for each square, with spaces between them if you like.
 - A clue is one line under `Across:`, `Down:` or `Shelf:`, written
   `NUMBER. Wording (count) = ANSWER // note`. The count and the note are optional. A line with no
@@ -70,11 +70,15 @@ Shelf:
 - In a note, numbers in braces are a reference too. Words in braces there only become numbers if
   they're spelled exactly, capitals too, as an answer in the new Across or Down list. Any other
   brace in a note, as in `{s}CAT`, stays as it is.
+- Braces in every line above `Grid:`, even one that starts with `//`, are treated as they are in a
+  note, so a preamble such as `The answers to {1} and {2d} are pets.` follows its answers. Numbers
+  in braces that fit no clue, or two different answers, are a mistake. A reference never runs over
+  two lines. The report counts these references, and remarks on them by line, as in `line 2`.
 
 ## Printing a copy
 `--puzzle` and `--solution` renumber as a dry run does, with the same report and refusals, and print
 a copy on standard output. Neither changes your file, and you can only give one at a time. A copy
-has your lines above `Grid:`, the numbered grid in boxes, and the Across and Down lists as the
+has your lines above `Grid:`, the numbered grid in boxes, and the Across and Down lists, all as the
 updated file would have them. Empty parts and the shelf are left out, and lines end with LF.
 
 | | `--puzzle` | `--solution` |
@@ -85,27 +89,31 @@ updated file would have them. Empty parts and the shelf are left out, and lines 
 | A blank | `2. [no clue] (3)` | the same as a clue |
 | A reference that's a number | loses its braces | loses its braces |
 | A reference that's spelled out | `[?]` | stays, like any other brace in a note |
+| Above `Grid:`, words in braces that are spelled exactly as an answer on the shelf | `[?]` | stay |
+| Above `Grid:`, any brace that isn't a reference | stays | stays |
 
 A puzzle is unfinished if, after renumbering, its Across or Down list has a blank, or wording with a
-spelled-out reference. Notes and the shelf don't count. Both options then print nothing, end the
-report by saying that it's not ready, and exit with 3. Add `--draft` to either to print it anyway,
-for a test solver, with `DRAFT` at the top. That makes no difference to a finished puzzle.
+spelled-out reference. Notes, the shelf and the lines above `Grid:` don't count. Both options then
+print nothing, end the report by saying that it's not ready, and exit with 3. Add `--draft` to either
+to print it anyway, for a test solver, with `DRAFT` at the top. That makes no difference to a
+finished puzzle.
 
 ## What's proved, and what's tested
 The proofs start once the file has been read and its grid numbered, and end at the new file's text.
 They hold for every run that finishes:
 - Every written clue gets a line in the new lists or on the shelf, with the same answer, and the
   same words around the references in its wording and its note.
+- Every line above the grid is written back in its place, with the same bytes around its references.
 - Every entry belongs to exactly one clue or blank, and a clue's entries spell its answer.
 - A clue's label names just its entries, in order, and it's in the list of the first. Each of its
   other entries has a "See" line that names that first one. Each list is in the grid's order.
 - Each number in a reference, after "See" or later in a label fits one entry, and says across or
   down only if it has to.
-- A reference in wording, or by number in a note, points to an answer with the same letters as it
-  did by the old labels. It's written as the whole label of a clue or blank with those letters, and
-  is spelled out only if there's none.
-- Words in braces in a note become the label of a clue or blank with exactly that answer, and stay
-  as they are if there's none.
+- A reference in wording, or by number in a note or above the grid, points to an answer with the
+  same letters as it did by the old labels. It's written as the whole label of a clue or blank with
+  those letters, and is spelled out only if there's none.
+- Words in braces in a note or above the grid become the label of a clue or blank with exactly that
+  answer, and stay as they are if there's none.
 - Renumbering is refused just when a reference's numbers fit no clue, or two with different letters.
 - The count that's printed gives its answer's word lengths, and adds up to its letters. Dividing an
   answer into words and letters is only tested.
@@ -117,6 +125,9 @@ These are proved of single steps:
 - The puzzle's only lines are `DRAFT`, lines above the grid that aren't notes, lines with no letters,
   and its lists with their headings. A clue's line there is the same whatever its note is, and
   whatever letters are in its answer and its spelled-out references.
+- Above the grid, a copy has the new file's numbers in references, without their braces. The puzzle
+  has `[?]` for a number that's been spelled out, and for words in braces that are spelled exactly
+  as an answer on the shelf.
 - A copy that's found to be unfinished has the line `DRAFT`, and isn't printed unless a draft is
   allowed.
 - A line with an `=` after its number is never taken for a "See" line, and using the "See" lines
@@ -124,15 +135,16 @@ These are proved of single steps:
 - Looking up an answer in braces gives a label with the same word breaks, if there's one.
 
 Only tested:
-- The rest of reading the file, such as which brackets are a count, which braces in a note hold
-  numbers or words and which clue a "See" line belongs to, and numbering the grid.
+- The rest of reading the file, such as which brackets are a count, which braces in a note or above
+  the grid hold numbers or words, that no byte above the grid is lost as it's read and which clue a
+  "See" line belongs to, and numbering the grid.
 - That a reference stays with its own clue when its letters are in the grid twice.
 - That an answer which is in the grid is found, and which clue gets an entry that two of them want.
   The proofs alone would allow every clue to be shelved.
 - That a second run changes nothing.
-- The rest of a copy: which lines above the grid are notes, whether it's unfinished, where numbers
-  and letters go in the grid, the solution's notes, joining its parts, and which copy or draft each
-  option asks for.
+- The rest of a copy: which lines above the grid are notes, that the others are all printed and how
+  their ends are tidied, whether it's unfinished, where numbers and letters go in the grid, the
+  solution's notes, joining its parts, and which copy or draft each option asks for.
 - Saving the text, and that a crash or a second run at the same time leaves the old file or the new.
 - The report, the messages and the exit codes.
 
