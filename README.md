@@ -100,44 +100,53 @@ finished puzzle.
 
 ## What's proved, and what's tested
 The proofs start once the file has been read and its grid numbered, and end at the new file's text.
-They hold for every run that finishes:
-- Every written clue gets a line in the new lists or on the shelf, with the same answer, and the
-  same words around the references in its wording and its note.
+Each is about one run. A clue's label is the numbers at the start of its line.
+
+In every run that finishes:
+- Every clue with wording or a note gets a line in the new lists or on the shelf. It keeps its
+  answer, and the words around its references.
 - Every line above the grid is written back in its place, with the same bytes around its references.
 - Every entry belongs to exactly one clue or blank, and a clue's entries spell its answer.
 - A clue's label names just its entries, in order, and it's in the list of the first. Each of its
   other entries has a "See" line that names that first one. Each list is in the grid's order.
 - Each number in a reference, after "See" or later in a label fits one entry, and says across or
   down only if it has to.
-- A reference in wording, or by number in a note or above the grid, points to an answer with the
-  same letters as it did by the old labels. It's written as the whole label of a clue or blank with
-  those letters, and is spelled out only if there's none.
+- Every reference in wording, and every reference by number elsewhere, points to an answer with the
+  same letters as before. It becomes the whole label of a clue or blank with those letters, and is
+  spelled out only if there's none.
 - Words in braces in a note or above the grid become the label of a clue or blank with exactly that
   answer, and stay as they are if there's none.
 - Renumbering is refused just when a reference's numbers fit no clue, or two with different letters.
-- The count that's printed gives its answer's word lengths, and adds up to its letters. Dividing an
-  answer into words and letters is only tested.
+- The count that's printed gives its answer's word lengths, and adds up to its letters.
 
 These are proved of single steps:
 - A dry run doesn't write to any file, and nor does printing a copy.
 - A copy's lists have the same order, labels and "See" lines as the new file's. The puzzle's clues
   have the same wording, counts and numbers in references, and the solution's have the same answers.
-- The puzzle's only lines are `DRAFT`, lines above the grid that aren't notes, lines with no letters,
-  and its lists with their headings. A clue's line there is the same whatever its note is, and
-  whatever letters are in its answer and its spelled-out references.
-- Above the grid, a copy has the new file's numbers in references, without their braces. The puzzle
-  has `[?]` for a number that's been spelled out, and for words in braces that are spelled exactly
-  as an answer on the shelf.
+- The puzzle has nothing but `DRAFT`, your lines above the grid that aren't notes, lines with no
+  letters (the grid), and its lists with their headings.
+- A clue's line in the puzzle shows nothing of its note, and no letter from its answer or from a
+  spelled-out reference.
+- Above the grid, a copy's references have the new file's numbers, without braces. The puzzle has
+  `[?]` for a reference that this same run spells out, and for words in braces that are spelled
+  exactly as an answer on the shelf.
 - A copy that's found to be unfinished has the line `DRAFT`, and isn't printed unless a draft is
   allowed.
 - A line with an `=` after its number is never taken for a "See" line, and using the "See" lines
   changes nothing in a clue but its old label.
 - Looking up an answer in braces gives a label with the same word breaks, if there's one.
 
+**The puzzle can still give an answer away above the grid.** Once an update has spelled out a
+reference there, as `{DOG}`, later runs see only words in braces. If no line in the lists or on the
+shelf has that exact answer any more, the puzzle prints `{DOG}` with no warning. That happens if
+it was a blank's answer, or if you change or delete the shelved clue. So read those lines before you
+send the puzzle out.
+
 Only tested:
-- The rest of reading the file, such as which brackets are a count, which braces in a note or above
-  the grid hold numbers or words, that no byte above the grid is lost as it's read and which clue a
-  "See" line belongs to, and numbering the grid.
+- The rest of reading the file: which brackets are a count, which braces are references, which clue
+  a "See" line belongs to, and that no byte above the grid is lost.
+- Numbering the grid.
+- Dividing an answer into words and letters, and which letters count as the same, as é and E do.
 - That a reference stays with its own clue when its letters are in the grid twice.
 - That an answer which is in the grid is found, and which clue gets an entry that two of them want.
   The proofs alone would allow every clue to be shelved.
