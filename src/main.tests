@@ -424,6 +424,8 @@ test "a copy of a file from Windows has plain lines" with scenarios {
   with_tool(() => expect_printed("--solution --draft", top + lists, expected))
 }
 
+const not_ready = "renumber: the puzzle is not ready, so finish its clues or add --draft\n"
+
 test "an unfinished puzzle isn't printed by accident" with scenarios {
   (lines, remark) = each(
     ("1. Pet chased by \{2} (3) = CAT\n2. Hound (3) = DOG\n", "refers to \{DOG}"),
@@ -432,8 +434,7 @@ test "an unfinished puzzle isn't printed by accident" with scenarios {
   contents = "Grid:\nCAT\n\nAcross:\n{lines}"
   with_tool(() => {
     write_file("in", contents)
-    stderr = run_command("-n in").stderr
-      + "renumber: the puzzle is not ready, so finish its clues or add --draft\n"
+    stderr = run_command("-n in").stderr + not_ready
     expect stderr.contains(remark)
     expect run_command("{each("--puzzle", "--solution")} {each("in", "-n in")}")
       == CommandResult { exit_code: 3, stderr }
@@ -576,5 +577,60 @@ test "a copy has the corrected lines above the grid, with no braces on numbers" 
     write_file("bare", pets_grid + moved_pets)
     rest = run_command("{option} bare").stdout
     expect_printed(option, top + pets_grid + moved_pets, title + rest)
+  })
+}
+
+test "an answer that was spelled out above the grid never reaches the solver" with scenarios {
+  rest = each(
+    "Grid:\nDOGS\n\nAcross:\n1. Hounds (4) = DOGS\n",  // She has changed the shelved answer.
+    lone_cat,                                          // It was a blank's, which has been dropped.
+    lone_cat + shelved_dog,
+  )
+  stderr = """
+    line 2: \{DOG} is left in braces, so the puzzle is unfinished
+    0 clues renumbered, 0 references corrected
+
+    """
+  with_tool(() => {
+    write_file("in", "Tiny\nTheme: \{DOG}.\n{rest}")
+    expect run_command(each("--puzzle in", "--solution in"))
+      == CommandResult { exit_code: 3, stderr: stderr + not_ready }
+    expect run_command("--puzzle --draft in").stdout.starts_with("DRAFT\n\nTiny\nTheme: [?].\n\n+")
+    expect run_command("in") == CommandResult { stderr }
+    expect read_file("in") == "Tiny\nTheme: \{DOG}.\n{rest}"
+  })
+}
+
+test "a draft puzzle hides whatever is left in braces above the grid" with scenarios {
+  top = "// was \{COW}\n\{1} meets \{RED SETTER}, \{3} and \{ELK}; see \{1 and 2} :-}\n"
+  lists = "1. Pet (3) = CAT\n2. Hound (3) = DOG\n3. Lower (3) = COW\n\nShelf:\n?. Deer (3) = ELK\n"
+  stdout = """
+    DRAFT
+
+    2 meets [?], [?] and [?]; see [?] :-}
+
+    +---+---+---+---+---+---+---+
+    |1  |   |   |###|2  |   |   |
+    |   |   |   |###|   |   |   |
+    +---+---+---+---+---+---+---+
+
+    Across
+    1. Hound (3)
+    2. Pet (3)
+
+    """
+  stderr = """
+    line 2: refers to \{COW}, which isn't an answer in the grid
+    line 2: \{RED SETTER} is left in braces, so the puzzle is unfinished
+    line 2: \{COW} is left in braces, so the puzzle is unfinished
+    line 2: \{ELK} is left in braces, so the puzzle is unfinished
+    line 2: \{1 and 2} is left in braces, so the puzzle is unfinished
+    COW: shelved
+    2 clues renumbered, 2 references corrected
+
+    """
+  with_tool(() => {
+    write_file("in", "{top}Grid:\nDOG#CAT\n\nAcross:\n{lists}")
+    expect run_command("--puzzle --draft in") == CommandResult { stdout, stderr }
   })
 }
