@@ -99,8 +99,21 @@ fn parse_note_reference(text: Str) -> Reference? {
   :by_spelling(try Answer.parse(text))
 }
 
+spec fn has_pair_of_braces(text: [u8]) -> Bool {
+  any close in 0..text.size {
+    text[close] == '}' and any open in 0..close { text[open] == '{' }
+  }
+}
+
 // A brace that isn't part of a reference is kept among the words.
 pub fn parse_note(text: Str) -> List<Piece> {
+  // The puzzle prints words as they are, and any pair of braces may hold what was once an answer.
+  claim if succeeds {
+    every piece in result {
+      not (piece is :words(words) and has_pair_of_braces(words.bytes))
+    }
+  }
+
   var pieces = List<Piece>(), done = 0, opened: Int? = none
   for at, byte in text.bytes {
     if byte == '{' { opened = at }
@@ -211,6 +224,11 @@ pub spec fn shown_piece(piece: Piece, edition: Edition) -> [u8] {
     (:reference(_), :puzzle) => "[?]"
     else => written_piece(piece)
   }
+}
+
+// The puzzle has no "[?]" in place of any of these.
+pub spec fn hides_nothing(pieces: [Piece]) -> Bool {
+  every piece in pieces { piece is :words(_) | :reference(:by_number(_)) }
 }
 
 pub spec fn written_pieces(pieces: [Piece], edition: Edition) -> [u8] {

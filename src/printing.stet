@@ -1,6 +1,6 @@
 // Puts together a copy to send out: the puzzle for the solver, or its solution.
 import unicode
-import ./clue { Clue, Edition, Piece, pieces_text, shown_piece, written_piece }
+import ./clue { Clue, Edition, Piece, hides_nothing, pieces_text, shown_piece, written_piece }
 import ./drawing { has_no_letters }
 import ./layout { Layout }
 import ./puzzle { Puzzle }
@@ -106,6 +106,13 @@ spec fn is_public(line: Str, puzzle: Puzzle, layout: Layout) -> Bool {
     or written_list(puzzle.grid, layout, :down, :puzzle).has(line)
 }
 
+// The line is one of those above the grid, with nothing hidden.
+spec fn is_whole(line: Str, layout: Layout) -> Bool {
+  any at, pieces in layout.preamble {
+    hides_nothing(pieces) and line == bare_line(preamble_lines(layout, :puzzle)[at])
+  }
+}
+
 fn copy_parts(puzzle: Puzzle, layout: Layout, edition: Edition) -> [List<Text>; 5] {
   proved require layout.fits(puzzle.grid)
 
@@ -116,6 +123,12 @@ fn copy_parts(puzzle: Puzzle, layout: Layout, edition: Edition) -> [List<Text>; 
     every lines in result {
       every line in lines { is_public(line, puzzle, layout) }
     }
+  }
+
+  // A puzzle with "[?]" in place of a reference never goes out as finished.
+  claim if edition == :puzzle and not result[0].has("DRAFT") {
+    (every line in result[1] { is_whole(line, layout) })
+      and every clue in layout.clues { clue.list is none or hides_nothing(clue.wording) }
   }
 
   [

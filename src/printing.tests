@@ -1,5 +1,6 @@
 import ./helpers { puzzle_of }
 import ./layout { renumber }
+import ./report
 
 fn copy_of(contents: Str, edition: Edition) -> Text {
   puzzle = Puzzle.parse(contents)
@@ -89,4 +90,55 @@ test "above the grid, the puzzle hides a blank's answer as it leaves the grid" {
   blank = "2. = DOG{each("", " // hound?")}"
   expect copy_of("\{2}\nGrid:\nCAT\nAcross:\n1. Pet = CAT\n{blank}", :puzzle)
     .starts_with("[?]\n\n+")
+}
+
+table Scrap | text: Str {
+  open      | `{`
+  close     | `}`
+  number    | `{1}`
+  listed    | `{CAT}`
+  shelved   | `{DOG}`
+  letters   | "ELK"
+  sign      | "&"
+  space     | " "
+  slashes   | "//"
+}
+
+// Takes a line of the updated file, in which the only reference by number is {1}.
+fn copied_by_hand(line: Str, edition: Edition) -> Text {
+  parts = line.split('{').list()
+  var shown = "{parts[0]}"
+  for part in parts[1..] {
+    shown.add(match part.cut('}') {
+      ("1", some(rest)) => "1{rest}"
+      (_, some(rest)) if edition == :puzzle => "[?]{rest}"
+      else => "\{{part}"
+    })
+  }
+
+  shown
+}
+
+test "just the braces that the solver would see, and that aren't numbers, are hidden and reported" (
+  scraps: List<Scrap>,
+) {
+  set_time_limit(120s)
+  written = scraps.map(scrap => scrap.text).join("") + "."
+  puzzle =
+    Puzzle.parse("Prize\n{written}\nGrid:\nCAT\nAcross:\n1. Pet = CAT\nShelf:\n?. Hound = DOG")
+  layout = renumber(puzzle)
+  line = written.replace(`{CAT}`, `{1}`)
+  expect writing.file_text(puzzle, layout).starts_with("Prize\n{line}\nGrid:")
+
+  for_solver = if line.trim().starts_with("//") { "" } else { copied_by_hand(line, :puzzle) + "\n" }
+  hidden = for_solver.count("[?]")
+  top = if hidden > 0 { "DRAFT\n\nPrize\n" } else { "Prize\n" }
+  expect copy_text(puzzle, layout, :puzzle).starts_with("{top}{for_solver}\n+")
+  expect copy_text(puzzle, layout, :solution)
+    .starts_with("{top}{copied_by_hand(line, :solution)}\n\n+")
+
+  remarks = report.describe(puzzle, layout).lines()
+  expect remarks.count(
+    remark => remark.starts_with("line 2: ") and remark.contains("left in braces")
+  ) == hidden
 }

@@ -298,3 +298,40 @@ test "a copy is what she'd make by hand from the updated file" (
   body = for_solver.trim_prefix("DRAFT\n").replace("\nAcross\n", "")
   expect not body.bytes.any(byte => byte is 'A' | 'B' | 'X')
 }
+
+// What she does with the shelf after an update.
+type Tidying = leaves_it | clears_it | changes_its_answers
+
+fn tidied(text: Str, tidying: Tidying) -> Text {
+  (rest, some(shelf)) = text.cut_text("Shelf:") else return text
+  match tidying {
+    :leaves_it => text
+    :clears_it => rest
+    :changes_its_answers => "{rest}Shelf:{shelf.replace(") = ", ") = B")}"
+  }
+}
+
+test "whatever becomes of an answer, no puzzle spells it out, or hides it and isn't a draft" (
+  original: Cells,
+  habits: Habits,
+  citations: [Citation; 3],
+  changes: [(u8, Cell); 2],
+  tidying: Tidying,
+) {
+  set_time_limit(120s)
+  author = Setter(lights_of(squares_of(original)), habits)
+  var cells = original
+  for (at, cell) in changes { cells[at % 20] = cell }
+
+  before = Puzzle.parse(author.preamble(citations).0 + top_for(squares_of(cells)) + author.lists())
+  updated = writing.file_text(before, layout.renumber(before))
+
+  // She fills in the blanks, so that they aren't what makes it a draft.
+  after = Puzzle.parse(tidied(updated, tidying).replace(". (", ". Clue ("))
+  for puzzle in [before, after] {
+    sheet = printing.copy_text(puzzle, layout.renumber(puzzle), :puzzle)
+    body = sheet.trim_prefix("DRAFT\n").replace("\nAcross\n", "")
+    expect not body.bytes.any(byte => byte is 'A' | 'B')
+    if sheet.contains("[?]") { expect sheet.starts_with("DRAFT\n") }
+  }
+}
