@@ -1,8 +1,7 @@
 # Notes
 
 ## Open questions
-- **What should `--puzzle` print for a reference above the grid whose answer is out of the grid?** The ticket asks for the corrected line, but that spells out an answer, against rule 9. So the puzzle has `[?]` there, as a clue's wording does. The same goes for words in braces that are spelled exactly as an answer on the shelf, since that's how an update leaves such a reference.
-- **Should that `[?]` make the puzzle unfinished?** It doesn't, since a note doesn't. So a puzzle can be printed with it, and only the run that spells the reference out reports it.
+None.
 
 ## Rules that must always hold
 1. No clue that I wrote is ever discarded, and its wording and note stay as I wrote them, apart from their references.
@@ -13,10 +12,10 @@
 6. My file is either fully updated or left as it was.
 7. Running the command again changes nothing.
 8. A new blank never takes an entry from a written clue, and never disappears unreported.
-9. The printed puzzle gives nothing away. Even in a draft, no letter in it is taken from the grid, an answer, a note or the shelf.
+9. The printed puzzle gives nothing away. Even in a draft, no letter in it is taken from the grid, an answer, a note or the shelf, and it never shows the letters of a spelled-out reference, whatever I've since done to its answer.
 10. A copy's labels, counts and references are those that updating the file would give, and each entry's number is in the square where it starts.
 11. Printing a copy never changes my file.
-12. An unfinished puzzle is only printed with `--draft`, and then says that it's a draft.
+12. An unfinished puzzle is only printed with `--draft`, and then says that it's a draft. A puzzle with `[?]` in place of a reference is unfinished.
 13. Apart from its references, what's above the grid in my file stays byte for byte as I wrote it, with its spaces, blank lines, line endings and byte-order mark.
 
 ## Other rules
@@ -35,10 +34,10 @@
 - `12. See 5` under Down makes 12 down one of clue 5's old numbers, unless another label has it, or the line could belong to two clues. With no such line, the 12 in `5, 12` goes whichever way no other label's 12 does. So `{1 across}` goes to `3, 1` if no line is numbered 1, and is reported.
 - A reference whose numbers fit no clue, or two different answers, is a mistake in the file, and their order doesn't settle it. So is a brace in wording that isn't part of a reference.
 - In a note or above the grid, only the innermost pair of braces can be a reference, and `{ CAT }` isn't spelled exactly as CAT.
-- A number in a listed line's note, or above the grid, is reported in the run that spells it out. After that it's words like any others, so it isn't reported again, and only becomes a number when its answer is back with that spelling.
+- A number in a listed line's note, or above the grid, is reported in the run that spells it out. After that it's words like any others, so it's only reported again if it's left in braces in a line that the puzzle prints, and only becomes a number when its answer is back with that spelling.
 - Remarks on lines above the grid come first in the report.
 - Only LF ends a line above the grid, so a lone carriage return between braces there counts as a space.
-- Once the file is updated, a reference above the grid to a dropped blank can't be told from other words in braces, so the puzzle prints it as it stands.
+- Each pair that's left in braces gets its own remark, even an empty one. The outer braces of `{{1}}` count as lone ones.
 - A line such as `12. See 5`, with no answer, isn't a written clue. Those lines are dropped and made afresh.
 - Blank lines and spacing around a clue's parts are tidied, and an empty list's heading is left out. The lists' lines end as the file's first line does, with LF or CR LF, and a byte-order mark is kept.
 - A line in a list is a mistake if it has a carriage return with text on both sides. Spaces aren't text.

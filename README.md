@@ -89,14 +89,22 @@ updated file would have them. Empty parts and the shelf are left out, and lines 
 | A blank | `2. [no clue] (3)` | the same as a clue |
 | A reference that's a number | loses its braces | loses its braces |
 | A reference that's spelled out | `[?]` | stays, like any other brace in a note |
-| Above `Grid:`, words in braces that are spelled exactly as an answer on the shelf | `[?]` | stay |
-| Above `Grid:`, any brace that isn't a reference | stays | stays |
+| Above `Grid:`, any other innermost pair of braces, such as `{kind}` or `{1 and 2}` | `[?]` | stays |
+| Above `Grid:`, a lone brace | stays | stays |
 
 A puzzle is unfinished if, after renumbering, its Across or Down list has a blank, or wording with a
-spelled-out reference. Notes, the shelf and the lines above `Grid:` don't count. Both options then
-print nothing, end the report by saying that it's not ready, and exit with 3. Add `--draft` to either
-to print it anyway, for a test solver, with `DRAFT` at the top. That makes no difference to a
-finished puzzle.
+spelled-out reference, or if the puzzle would have `[?]` for a pair of braces above the grid. Notes,
+the shelf and lines that start with `//` don't count. Both options then print nothing, end the report
+by saying that it's not ready, and exit with 3. Add `--draft` to either to print it anyway, for a
+test solver, with `DRAFT` at the top. That makes no difference to a finished puzzle.
+
+## Slips that are pointed out
+Every run's report has these remarks, on the file as it is after renumbering. Each names its clue,
+or its line above the grid. They skip the shelf, and only the first makes a puzzle unfinished.
+
+- **`left in braces`:** in a line above `Grid:` that the puzzle prints, an innermost pair of braces
+  isn't a reference by number. It may be an answer that an update spelled out. This can't catch an
+  answer that you write without braces, or with only one of them on its line.
 
 ## What's proved, and what's tested
 The proofs start once the file has been read and its grid numbered, and end at the new file's text.
@@ -128,19 +136,15 @@ These are proved of single steps:
 - A clue's line in the puzzle shows nothing of its note, and no letter from its answer or from a
   spelled-out reference.
 - Above the grid, a copy's references have the new file's numbers, without braces. The puzzle has
-  `[?]` for a reference that this same run spells out, and for words in braces that are spelled
-  exactly as an answer on the shelf.
+  `[?]` for every other reference or innermost pair of braces, and no such pair is read as plain
+  words.
+- A puzzle that isn't a draft has no `[?]` in place of anything in braces, above the grid or in a
+  listed clue's wording.
 - A copy that's found to be unfinished has the line `DRAFT`, and isn't printed unless a draft is
   allowed.
 - A line with an `=` after its number is never taken for a "See" line, and using the "See" lines
   changes nothing in a clue but its old label.
 - Looking up an answer in braces gives a label with the same word breaks, if there's one.
-
-**The puzzle can still give an answer away above the grid.** Once an update has spelled out a
-reference there, as `{DOG}`, later runs see only words in braces. If no line in the lists or on the
-shelf has that exact answer any more, the puzzle prints `{DOG}` with no warning. That happens if
-it was a blank's answer, or if you change or delete the shelved clue. So read those lines before you
-send the puzzle out.
 
 Only tested:
 - The rest of reading the file: which brackets are a count, which braces are references, which clue

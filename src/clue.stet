@@ -7,7 +7,10 @@ import ./mistake { Problem }
 // A reference names a clue by its numbers, or else by its answer. Braces have other uses in a note,
 // as in {s}CAT, so words there only name an answer that's listed with the very same spelling.
 pub type Reference = by_number(List<Name>) | by_answer(Answer) | by_spelling(Answer)
-pub type Piece = words(Text) | reference(Reference)
+
+// In a note or above the grid, a pair of braces may hold something that can't be a reference, such
+// as {1 and 2}. That's an aside, and its text includes the braces.
+pub type Piece = words(Text) | reference(Reference) | aside(Text)
 
 pub data Clue {
   line: Int,
@@ -37,6 +40,9 @@ pub fn Clue.is_written(self) -> Bool { not @is_blank() or @note is not none }
 pub fn Clue.is_new_blank(self) -> Bool { not @is_written() and @label.is_empty() }
 
 pub fn Clue.note_pieces(self) -> [Piece] { @note else [] }
+
+// Says whether the puzzle has "[?]" in its place.
+pub fn Piece.is_hidden(self) -> Bool { self is not :words(_) | :reference(:by_number(_)) }
 
 pub fn references_in(pieces: [Piece]) -> List<Reference> {
   pieces.filter_map(piece => if piece is :reference(reference) { reference } else { none })
@@ -105,7 +111,7 @@ spec fn has_pair_of_braces(text: [u8]) -> Bool {
   }
 }
 
-// A brace that isn't part of a reference is kept among the words.
+// A brace that isn't one of an innermost pair is kept among the words.
 pub fn parse_note(text: Str) -> List<Piece> {
   // The puzzle prints words as they are, and any pair of braces may hold what was once an answer.
   claim if succeeds {
@@ -116,11 +122,21 @@ pub fn parse_note(text: Str) -> List<Piece> {
 
   var pieces = List<Piece>(), done = 0, opened: Int? = none
   for at, byte in text.bytes {
+    invariant done <= at and not has_pair_of_braces(text.bytes[done..at])
+    invariant if opened is some(start) {
+      done <= start < at
+    } else {
+      every i in done..at { text.bytes[i] != '{' }
+    }
+
     if byte == '{' { opened = at }
     if byte == '}' and opened.take() is some(start) {
-      reference = parse_note_reference(text[start + 1..at]) else continue
       pieces.push(:words(text[done..start]))
-      pieces.push(:reference(reference))
+      pieces.push(match parse_note_reference(text[start + 1..at]) {
+        some(reference) => :reference(reference)
+        none => :aside(text[start..at + 1])
+      })
+
       done = at + 1
     }
   }
@@ -211,17 +227,17 @@ pub fn Line.parse(text: Str, line: Int, list: Direction?) -> Line {
 
 pub spec fn written_piece(piece: Piece) -> [u8] {
   match piece {
-    :words(words) => words.bytes
+    :words(words) | :aside(words) => words.bytes
     :reference(:by_number(names)) => ['{'] + written_names(names) + ['}']
     :reference(:by_answer(answer) | :by_spelling(answer)) => ['{'] + answer.spelling.bytes + ['}']
   }
 }
 
-// In a copy, numbers lose their braces. The puzzle hides an answer that's spelled out.
+// In a copy, numbers lose their braces. The puzzle hides anything else that's in braces.
 pub spec fn shown_piece(piece: Piece, edition: Edition) -> [u8] {
   match (piece, edition) {
     (:reference(:by_number(names)), :puzzle | :solution) => written_names(names)
-    (:reference(_), :puzzle) => "[?]"
+    (:reference(_) | :aside(_), :puzzle) => "[?]"
     else => written_piece(piece)
   }
 }
@@ -291,8 +307,9 @@ pub fn pieces_text(pieces: [Piece], edition: Edition) -> Text {
     match piece {
       :words(words) => text.add(words)
       :reference(:by_number(names)) if edition != :file => text.add(names_text(names))
-      :reference(_) if edition == :puzzle => text.add("[?]")
+      :reference(_) | :aside(_) if edition == :puzzle => text.add("[?]")
       :reference(reference) => text.add(reference.text())
+      :aside(aside) => text.add(aside)
     }
   }
 

@@ -117,7 +117,7 @@ fn followed(pieces: [Piece], before: OldNumbers, after: NewNumbers) -> List<Piec
   var new_pieces = List<Piece>()
   for piece in pieces {
     new_pieces.push(match piece {
-      :words(_) => piece
+      :words(_) | :aside(_) => piece
       :reference(reference) => :reference(references.follow(reference, before, after))
     })
   }

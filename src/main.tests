@@ -280,7 +280,7 @@ fn expect_printed(options: Str, contents: Str, stdout: Str) {
 const finished_pets = """
   Pets, by Ada
     // theme: RED SETTER
-  One answer is a \{kind} of dog.
+  One answer is a kind of dog.
 
   Grid:
   SETTER
@@ -303,7 +303,7 @@ const finished_pets = """
 test "the puzzle is printed for the solver" with scenarios {
   expected = """
     Pets, by Ada
-    One answer is a \{kind} of dog.
+    One answer is a kind of dog.
 
     +---+---+---+---+---+---+
     |1  |   |2  |   |   |3  |
@@ -326,14 +326,21 @@ test "the puzzle is printed for the solver" with scenarios {
     3, 1 across. Embarrassed compiler's dog (3,6)
 
     """
-  with_tool(() => expect_printed(each("--puzzle", "--puzzle --draft"), finished_pets, expected))
+  with_tool(() => {
+    expect_printed(each("--puzzle", "--puzzle --draft"), finished_pets, expected)
+    expect_printed(
+      "--puzzle --draft",
+      finished_pets.replace("kind", "\{kind}"),
+      "DRAFT\n\n" + expected.replace("kind", "[?]"),
+    )
+  })
 }
 
 test "the solution is printed with its notes" with scenarios {
   expected = """
     Pets, by Ada
       // theme: RED SETTER
-    One answer is a \{kind} of dog.
+    One answer is a kind of dog.
 
     +---+---+---+---+---+---+
     |1  |   |2  |   |   |3  |
@@ -356,7 +363,14 @@ test "the solution is printed with its notes" with scenarios {
     3, 1 across. Red Setter: RED + SETTER, see 1 down
 
     """
-  with_tool(() => expect_printed(each("--solution", "--solution --draft"), finished_pets, expected))
+  with_tool(() => {
+    expect_printed(each("--solution", "--solution --draft"), finished_pets, expected)
+    expect_printed(
+      "--solution --draft",
+      finished_pets.replace("kind", "\{kind}"),
+      "DRAFT\n\n" + expected.replace("kind", "\{kind}"),
+    )
+  })
 }
 
 test "a draft hides what's unfinished" with scenarios {
@@ -551,6 +565,8 @@ test "references above the grid are counted and remarked on, by their lines" wit
   with_tool(() => {
     write_file("in", "{top}Grid:\nRED#SETTER#CAT\nAcross:\n{lists}")
     expect run_command("in").stderr == """
+      line 1: \{COW} is left in braces, so the puzzle is unfinished
+      line 1: \{s} is left in braces, so the puzzle is unfinished
       line 3: \{2} was part of RED SETTER, and now means all of it
       line 3: refers to \{DOG}, which isn't an answer in the grid
       3 across (CAT): refers to \{DOG}, which isn't an answer in the grid
@@ -561,6 +577,8 @@ test "references above the grid are counted and remarked on, by their lines" wit
 
     // As in a note, the {DOG} above the grid is now just words.
     expect run_command("in").stderr == """
+      line 1: \{COW} is left in braces, so the puzzle is unfinished
+      line 1: \{s} is left in braces, so the puzzle is unfinished
       3 across (CAT): refers to \{DOG}, which isn't an answer in the grid
       0 clues renumbered, 0 references corrected
 
@@ -571,12 +589,12 @@ test "references above the grid are counted and remarked on, by their lines" wit
 test "a copy has the corrected lines above the grid, with no braces on numbers" with scenarios {
   top =
     "Pets No. 3, by Ada\n// hardest: \{3}\n\{1} and \{2d} are a \{kind} of pet, unlike \{SAC}.\n"
-  (option, note) = each(("--puzzle", ""), ("--solution", "// hardest: 2\n"))
-  title = "Pets No. 3, by Ada\n{note}4 and 3, 1 across are a \{kind} of pet, unlike 1 down.\n\n"
+  (option, note, kind) = each(("--puzzle", "", "[?]"), ("--solution", "// hardest: 2\n", "\{kind}"))
+  title = "Pets No. 3, by Ada\n{note}4 and 3, 1 across are a {kind} of pet, unlike 1 down.\n\n"
   with_tool(() => {
     write_file("bare", pets_grid + moved_pets)
     rest = run_command("{option} bare").stdout
-    expect_printed(option, top + pets_grid + moved_pets, title + rest)
+    expect_printed("{option} --draft", top + pets_grid + moved_pets, "DRAFT\n\n" + title + rest)
   })
 }
 

@@ -1,18 +1,10 @@
 // Puts together a copy to send out: the puzzle for the solver, or its solution.
 import unicode
-import ./clue { Clue, Edition, Piece, hides_nothing, pieces_text, shown_piece, written_piece }
+import ./clue { Clue, Edition, Piece, hides_nothing, pieces_text, written_pieces }
 import ./drawing { has_no_letters }
 import ./layout { Layout }
 import ./puzzle { Puzzle }
 import ./writing { list_lines, written_list }
-
-fn needs_work(clue: Clue) -> Bool {
-  clue.is_blank() or clue.wording.any(piece => piece is :reference(:by_answer(_) | :by_spelling(_)))
-}
-
-pub fn is_unfinished(layout: Layout) -> Bool {
-  layout.clues.any(clue => clue.list is not none and needs_work(clue))
-}
 
 fn is_note(line: Str) -> Bool { unicode.trim(line).starts_with("//") }
 
@@ -24,53 +16,23 @@ fn bare_line(line: Str) -> Text {
   unicode.split_suffix_where(unmarked, c => c == '\r').0
 }
 
-spec fn is_on_shelf(spelling: Str, clues: [Clue]) -> Bool {
-  any clue in clues {
-    clue.list is none and clue.is_written() and clue.answer.spelling == spelling
-  }
-}
+// The puzzle leaves out a line above the grid that's a note.
+pub fn is_for_solver(line: [Piece]) -> Bool { not is_note(bare_line(pieces_text(line, :puzzle))) }
 
-fn shelved_spellings(clues: [Clue]) -> Set<Text> {
-  claim every spelling: Text { result.has(spelling) == is_on_shelf(spelling, clues) }
+fn has_hidden_piece(pieces: [Piece]) -> Bool { pieces.any(piece => piece.is_hidden()) }
 
-  var spellings = Set<Text>()
-  for clue in clues {
-    if clue.list is none and clue.is_written() { spellings.add(clue.answer.spelling) }
-  }
+fn needs_work(clue: Clue) -> Bool { clue.is_blank() or has_hidden_piece(clue.wording) }
 
-  spellings
-}
-
-// Words in braces above the grid are printed as they are, unless they spell an answer on the shelf.
-// That's how an earlier run leaves a reference to it, so the puzzle has to hide them.
-spec fn shown_above_grid(piece: Piece, clues: [Clue], edition: Edition) -> [u8] {
-  if piece is :reference(:by_spelling(answer)) and not is_on_shelf(answer.spelling, clues) {
-    return written_piece(piece)
-  }
-
-  shown_piece(piece, edition)
+pub fn is_unfinished(layout: Layout) -> Bool {
+  layout.clues.any(clue => clue.list is not none and needs_work(clue))
+    or layout.preamble.any(line => has_hidden_piece(line) and is_for_solver(line))
 }
 
 fn preamble_lines(layout: Layout, edition: Edition) -> List<Text> {
-  claim result.size == layout.preamble.size and every at, pieces in layout.preamble {
-    result[at] == pieces.flat_map(piece => shown_above_grid(piece, layout.clues, edition))
-  }
+  claim result.size == layout.preamble.size
+    and every at, pieces in layout.preamble { result[at] == written_pieces(pieces, edition) }
 
-  shelved = shelved_spellings(layout.clues)
-  var lines = List<Text>()
-  for pieces in layout.preamble {
-    var text = ""
-    for at, piece in pieces {
-      invariant text == pieces[..at].flat_map(done => shown_above_grid(done, layout.clues, edition))
-
-      is_aside = piece is :reference(:by_spelling(answer)) and not shelved.has(answer.spelling)
-      text.add(pieces_text([piece], if is_aside { :file } else { edition }))
-    }
-
-    lines.push(text)
-  }
-
-  lines
+  layout.preamble.map(pieces => pieces_text(pieces, edition))
 }
 
 spec fn is_one_of(line: Str, preamble: [Text]) -> Bool {

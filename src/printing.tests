@@ -29,8 +29,8 @@ test "the lists have the file's order, labels and pointers" {
 
 test "notes above the grid go before blank lines are dropped, and only from the puzzle" {
   preamble = " \n// a\n\t\n Prize \{1st} \n\t\u{a0}// b\n \nhttp://c // d\n\n//\n\n"
-  expect title_of(preamble, :puzzle) == " Prize \{1st} \n \nhttp://c // d\n\n"
-  expect title_of(preamble, :solution) == preamble.trim_prefix(" \n")
+  expect title_of(preamble, :puzzle) == "DRAFT\n\n Prize [?] \n \nhttp://c // d\n\n"
+  expect title_of(preamble, :solution) == "DRAFT\n\n" + preamble.trim_prefix(" \n")
   expect title_of(each("", "\n \n", "\n// a\n\n"), :puzzle) == ""
 }
 
@@ -80,16 +80,16 @@ test "above the grid, the puzzle hides an answer that's spelled out, before and 
   updated = Puzzle.parse(writing.file_text(puzzle, renumber(puzzle)))
   for version in [puzzle, updated] {
     expect copy_text(version, renumber(version), :puzzle)
-      .starts_with("1, [?], [?], \{dog}, \{COW}, \{s}CAT, \{1}\n\n+")
+      .starts_with("DRAFT\n\n1, [?], [?], [?], [?], [?]CAT, \{1}\n\n+")
     expect copy_text(version, renumber(version), :solution)
-      .starts_with("1, \{DOG}, \{DOG}, \{dog}, \{COW}, \{s}CAT, \{1}\n\n+")
+      .starts_with("DRAFT\n\n1, \{DOG}, \{DOG}, \{dog}, \{COW}, \{s}CAT, \{1}\n\n+")
   }
 }
 
 test "above the grid, the puzzle hides a blank's answer as it leaves the grid" {
   blank = "2. = DOG{each("", " // hound?")}"
   expect copy_of("\{2}\nGrid:\nCAT\nAcross:\n1. Pet = CAT\n{blank}", :puzzle)
-    .starts_with("[?]\n\n+")
+    .starts_with("DRAFT\n\n[?]\n\n+")
 }
 
 table Scrap | text: Str {

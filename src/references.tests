@@ -172,7 +172,10 @@ test "above the grid, just the references are corrected, and every other byte st
   corrected = parts.count(((_, jotting)) => jotting.before != jotting.after)
   remarks = report.describe(puzzle, layout)
   expect remarks.contains("renumbered, {corrected} reference")
-  expect remarks.lines().filter(line => line.starts_with("line ")).map(line => copy line) == broken
+  expect remarks.lines()
+      .filter(line => line.starts_with("line ") and not line.contains("left in braces"))
+      .map(line => copy line)
+    == broken
 
   updated = Puzzle.parse(text)
   expect writing.file_text(updated, renumber(updated)) == text

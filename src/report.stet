@@ -2,6 +2,7 @@
 import ./clue { Clue, Reference, references_in }
 import ./grid { names_text }
 import ./layout { Layout }
+import ./proofreading
 import ./puzzle { Puzzle }
 import ./references { OldNumbers }
 
@@ -90,9 +91,11 @@ pub fn describe(puzzle: Puzzle, layout: Layout) -> Text {
   numbers = OldNumbers.new(puzzle.clues)
   var report = "", moved = 0, corrected = 0
   for index, pieces in puzzle.preamble {
-    (before, after) = (references_in(pieces), references_in(layout.preamble[index]))
+    line = layout.preamble[index]
+    (before, after) = (references_in(pieces), references_in(line))
     corrected += count_corrected(before, after)
-    for remark in widened_references(before, puzzle.clues, numbers) + broken_references(after) {
+    remarks = widened_references(before, puzzle.clues, numbers) + broken_references(after)
+    for remark in remarks + proofreading.line_remarks(line) {
       report.add("line {index + 1}: {remark}\n")
     }
   }
