@@ -652,3 +652,41 @@ test "a draft puzzle hides whatever is left in braces above the grid" with scena
     expect run_command("--puzzle --draft in") == CommandResult { stdout, stderr }
   })
 }
+
+test "wording that runs on after a count is refused, in any list" with scenarios {
+  list = each("", "Shelf:\n")
+  line = each("2. Hound (3) = DOG / D + OG = DOG", "2. (3) // try hidden = DOG")
+  with_tool(
+    () => expect_refused(
+      "{cat_and_dog}1. Pet (3) = CAT\n{list}{line}\n",
+      "line {6 + list.count("\n")}: wording can't have a count and then \"=\" or \"//\", "
+        + "so if that's a note, put it after the answer, as in \"= CAT // note\"",
+    )
+  )
+}
+
+test "slashes that the solver would see are printed, and pointed out" with scenarios {
+  top = "Pets // No. 3 :-}\n  // was \{DOG}, a \{kind} of pet\nStart at \{CAT}.\n"
+  stdout = """
+    Pets // No. 3 :-}
+    Start at 1.
+
+    +---+---+---+
+    |1  |   |   |
+    |   |   |   |
+    +---+---+---+
+
+    Across
+    1. Pet (3)
+
+    """
+  stderr = """
+    line 1: what follows "//" looks like a note, but the puzzle prints it
+    0 clues renumbered, 1 reference corrected
+
+    """
+  with_tool(() => {
+    write_file("in", "{top}Grid:\nCAT\n\nAcross:\n1. Pet (3) = CAT // \{s}CAT\n{shelved_dog}")
+    expect run_command("--puzzle in") == CommandResult { stdout, stderr }
+  })
+}
