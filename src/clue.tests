@@ -194,3 +194,35 @@ test "in the solution, a note loses the spaces at its ends and the braces around
   expect printed("4. Pet = CAT //\t \{s}CAT,  \{2d} \{\{3}} \{DOG} \{ :-}}\u{a0}", :solution)
     == "4. CAT: \{s}CAT,  2 down \{3} \{DOG} \{ :-}}"
 }
+
+// In a shape, "C" stands for any count, and "x" for anything else that isn't a space.
+table Typed   | text: Str               | shape: Str {
+  word        | "a"                     | "x"
+  space       | " "                     | ""
+  other_space | "\t\u{a0}"              | ""
+  slash       | "/"                     | "/"
+  slashes     | "//"                    | "//"
+  equals      | "="                     | "="
+  count       | "(3)"                   | "C"
+  long_count  | "( 12, 4-1, two words)" | "C"
+  year        | "(1984)"                | "x"
+  remark      | "(4 letters)"           | "x"
+  reference   | `{5}`                   | "x"
+}
+
+test "wording is refused just when it has a count and then an equals sign or two slashes" (
+  parts: List<Typed>,
+) {
+  shape = parts.map(part => part.shape).join("")
+
+  // A note would start there.
+  if shape.cut('=').1 is some(rest) and rest.contains("//") { return }
+
+  wording = "a{parts.map(part => part.text).join("")}{each("", " b")}"
+  line = "1. {wording} (3) = CAT{each("", " // a (3) = b")}"
+  if shape.contains("C=") or shape.contains("C//") {
+    expect parsed(line) fails _
+  } else {
+    expect pieces_text(parsed(line).wording, :file) == unicode.trim(wording)
+  }
+}
