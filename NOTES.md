@@ -42,6 +42,8 @@ None.
 - Blank lines and spacing around a clue's parts are tidied, and an empty list's heading is left out. The lists' lines end as the file's first line does, with LF or CR LF, and a byte-order mark is kept.
 - A line in a list is a mistake if it has a carriage return with text on both sides. Spaces aren't text.
 - A note starts at the first `//` after the line's first `=`. A count in it is only "followed by `=`" if nothing but spaces comes between them.
+- Inside wording or a note, brackets are a count just when they would be before the answer. So wording may have `(1984) =` or `(4 letters) //`.
+- A clue or a line gets one remark for all its `//`. One that's between braces above the grid gets none, since the puzzle hides it.
 - If two answers have the same letters, as RESIGN and RE-SIGN do, an answer in braces goes to the one with its word breaks.
 - In a copy, tabs and other white space count as spaces: before the `//` of a note above the grid, in a blank line and at the ends of a clue's note.
 - A line above the grid is printed without any byte-order marks at its start or carriage returns at its end. A `//` later in the line doesn't start a note, even after a lone carriage return.

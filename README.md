@@ -59,6 +59,10 @@ Shelf:
 - Wording can't have `//` after an `=`, since a note starts there. A line is refused if it has no
   count before what's read as its answer, and its note holds a count followed by `=`, as in
   `1. E = mc // squared (6) = ENERGY`. Other notes may hold `=`.
+- Wording can't have a count followed by `=` or `//`, with at most spaces between, since that's a
+  mistyped note. So `1. Pet (3) = CAT / C + AT = CAT` and `1. (3) // try hidden = CAT` are mistakes,
+  even on the shelf. This can't catch one with no count before it, as in `1. Pet = CAT / C + AT = CAT`,
+  or with one slash before the answer, as in `1. Pet (3) / hidden = CAT`.
 - A new blank, such as `?. = RED SETTER`, replaces the blanks that have its entries, unless they have
   notes. If it finds no place and has no note itself, it's dropped, and the report says so.
 - The count comes from the answer, so put spaces and hyphens there: `= JACK-IN-THE-BOX`.
@@ -105,6 +109,9 @@ or its line above the grid. They skip the shelf, and only the first makes a puzz
 - **`left in braces`:** in a line above `Grid:` that the puzzle prints, an innermost pair of braces
   isn't a reference by number. It may be an answer that an update spelled out. This can't catch an
   answer that you write without braces, or with only one of them on its line.
+- **`looks like a note`:** the puzzle would print a `//`, in wording or above the grid, as in the
+  title `Pets // theme: CAT`. It's still printed. This can't catch a note with one slash or none,
+  and can't tell a note from a web address.
 
 ## What's proved, and what's tested
 The proofs start once the file has been read and its grid numbered, and end at the new file's text.

@@ -187,10 +187,10 @@ fn split_note(text: Str) -> (Str, Str?) {
   (text[..equals_at + before.size], note)
 }
 
-// Says whether the text holds what looks like the end of a clue: a count, and then "=".
-fn has_clue_ending(text: Str, answer: Answer) -> Bool {
-  (before, some(_)) = text.cut_last('=') else return false
-  before.split('=').any(part => split_count(unicode.trim(part), answer).1 is not none)
+// Says whether the text holds what looks like the end of a clue: a count, and then this mark.
+fn has_count_before(mark: Str, text: Str, answer: Answer) -> Bool {
+  parts = text.split_text(mark).list()
+  parts[..parts.size - 1].any(part => split_count(unicode.trim(part), answer).1 is not none)
 }
 
 // Returns the first name after "See", if the text has nothing but names there.
@@ -217,8 +217,12 @@ pub fn Line.parse(text: Str, line: Int, list: Direction?) -> Line {
   spelling = unicode.trim(padded)
   answer = Answer.parse(spelling) else fail Problem.bad_answer(spelling)
   (wording, count) = split_count(unicode.trim(surface), answer)
-  if count is none and note_text is some(written) and has_clue_ending(written, answer) {
+  if count is none and note_text is some(written) and has_count_before("=", written, answer) {
     fail Problem.split_wording
+  }
+
+  if has_count_before("=", wording, answer) or has_count_before("//", wording, answer) {
+    fail Problem.note_in_wording
   }
 
   note = if note_text is some(written) { parse_note(written) } else { none }

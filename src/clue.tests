@@ -112,13 +112,17 @@ table Fragment | text: Str {
 
 fn text_of(fragments: [Fragment]) -> Text { fragments.map(fragment => fragment.text).join("") }
 
+fn has_count_and_equals(text: Str) -> Bool { text.replace(" ", "").contains("(5)=") }
+
 test "wording is written just as it was read" (fragments: List<Fragment>) {
   wording = text_of(fragments)
   line = "1. {wording.trim()} (3) = CAT"
-  if not wording.is_blank() { expect tidied(line) == line }
+  if has_count_and_equals(wording) {
+    expect parsed(line) fails :note_in_wording
+  } else if not wording.is_blank() {
+    expect tidied(line) == line
+  }
 }
-
-fn has_count_and_equals(text: Str) -> Bool { text.replace(" ", "").contains("(5)=") }
 
 test "wording with slashes is kept whole or refused" (parts: [List<Fragment>; 3]) {
   wording =
@@ -221,7 +225,7 @@ test "wording is refused just when it has a count and then an equals sign or two
   wording = "a{parts.map(part => part.text).join("")}{each("", " b")}"
   line = "1. {wording} (3) = CAT{each("", " // a (3) = b")}"
   if shape.contains("C=") or shape.contains("C//") {
-    expect parsed(line) fails _
+    expect parsed(line) fails :note_in_wording
   } else {
     expect pieces_text(parsed(line).wording, :file) == unicode.trim(wording)
   }

@@ -11,6 +11,7 @@ pub type Problem =
   | no_answer
   | bad_answer(Text)
   | split_wording
+  | note_in_wording
   | unmatched_brace
   | bad_reference(Text)
   | unknown_reference(List<Name>)
@@ -32,6 +33,9 @@ pub fn Problem.message(self) -> Text {
     :bad_answer(text) => "\"{text}\" isn't an answer that could go in a grid"
     :split_wording => {
       "wording can't have \"//\" after \"=\", so reword it, or if that's a note, put a count before the answer"
+    }
+    :note_in_wording => {
+      "wording can't have a count and then \"=\" or \"//\", so if that's a note, put it after the answer, as in \"= CAT // note\""
     }
     :unmatched_brace => "a reference needs both of its braces, as in \{5}"
     :bad_reference(text) => "\{{text}} isn't a reference, such as \{5}, \{5 down} or \{ANSWER}"

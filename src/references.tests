@@ -173,7 +173,10 @@ test "above the grid, just the references are corrected, and every other byte st
   remarks = report.describe(puzzle, layout)
   expect remarks.contains("renumbered, {corrected} reference")
   expect remarks.lines()
-      .filter(line => line.starts_with("line ") and not line.contains("left in braces"))
+      .filter(line => line.starts_with("line "))
+      .filter(
+        line => not line.contains("left in braces") and not line.contains("looks like a note")
+      )
       .map(line => copy line)
     == broken
 

@@ -113,7 +113,8 @@ pub fn describe(puzzle: Puzzle, layout: Layout) -> Text {
       remarks.push("gave up looking, so give this clue its new numbers by hand")
     }
 
-    for remark in remarks + work_left(after) { report.add("{title(after)}: {remark}\n") }
+    remarks += work_left(after) + proofreading.clue_remarks(after)
+    for remark in remarks { report.add("{title(after)}: {remark}\n") }
   }
 
   report
