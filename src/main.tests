@@ -690,3 +690,18 @@ test "slashes that the solver would see are printed, and pointed out" with scena
     expect run_command("--puzzle in") == CommandResult { stdout, stderr }
   })
 }
+
+test "a direction outside the braces is left as it is, and pointed out" with scenarios {
+  top = "Grid:\nC#DOG\nA####\nT####\n\nAcross:\n"
+  stdout = "{top}2. Chaser of \{1} across (3) = DOG\n\nDown:\n1. Pet (3) = CAT\n"
+  stderr = """
+    2 across (DOG): "across" is outside the braces of \{1}, so it isn't kept up to date
+    2 clues renumbered, 1 reference corrected
+
+    """
+  with_tool(() => {
+    write_file("in", "{top}2. Pet (3) = CAT\n1. Chaser of \{2} across (3) = DOG\n")
+    expect run_command("-n in") == CommandResult { stdout, stderr }
+    expect run_command("--puzzle in").exit_code == 0
+  })
+}
