@@ -15,6 +15,8 @@ table Place    | above: Str | in_lists: Str               | name: Str {
   shelved_note | ""         | "Shelf:\n?. (3) = COW // @" | "COW"
 }
 
+fn Place.is_shelved(self) -> Bool { self is :leaving | :shelved_note }
+
 fn puzzle_with(text: Str, place: Place) -> Puzzle {
   lists = "Across:\n2. Pet = CAT\n3. Layer = HEN\n{place.in_lists}"
   Puzzle.parse("{place.above}\nGrid:\nC#DOG\nA####\nT####\n{lists}".replace("@", text))
@@ -57,4 +59,53 @@ test "slashes are pointed out just when the puzzle prints them" (strokes: List<S
   puzzle = puzzle_with(text, place)
   is_printed = printing.copy_text(puzzle, renumber(puzzle), :puzzle).contains("//")
   expect count_remarks("looks like a note", text, place) == if is_printed { 1 } else { 0 }
+}
+
+// What's in a pair of braces, and whether it's a number afterwards.
+table Cited | text: Str    | is_number: Bool {
+  number    | `{2}`        | true
+  with_way  | `{2 across}` | true
+  answer    | `{CAT}`      | true
+  displaced | `{3}`        | false
+  unknown   | `{ELK}`      | false
+  unmarked  | "2"          | false
+}
+
+table Between | text: Str   | is_blank: Bool {
+  nothing     | ""          | true
+  space       | " "         | true
+  spaces      | " \t\u{a0}" | true
+  comma       | ", "        | false
+  word        | " or "      | false
+}
+
+table Sequel | text: Str      | is_direction: Bool {
+  across     | "across"       | true
+  down       | "down"         | true
+  capitals   | "ACROSS"       | true
+  mixed      | "dOwN"         | true
+  stop       | "Down."        | true
+  hyphen     | "down-at-heel" | true
+  possessive | "across’s"     | true
+  longer     | "downs"        | false
+  foreign    | "acrossé"      | false
+  accented   | "down\u{308}"  | false
+  with_digit | "down2"        | false
+  shorter    | "d"            | false
+  other      | "up"           | false
+}
+
+test "each number that's followed by a direction is pointed out, except on the shelf" (
+  phrases: [(Cited, Between, Sequel); 3],
+) {
+  set_time_limit(120s)
+  place = each(Place.all)
+  text =
+    phrases.map(((cited, between, sequel)) => cited.text + between.text + sequel.text).join(" ")
+  stray = phrases.count(((cited, between, sequel)) => {
+    cited.is_number and between.is_blank and sequel.is_direction
+  })
+
+  expect count_remarks("outside the braces", text, place)
+    == if place.is_shelved() { 0 } else { stray }
 }
