@@ -112,6 +112,11 @@ or its line above the grid. They skip the shelf, and only the first makes a puzz
 - **`looks like a note`:** the puzzle would print a `//`, in wording or above the grid, as in the
   title `Pets // theme: CAT`. It's still printed. This can't catch a note with one slash or none,
   and can't tell a note from a web address.
+- **`outside the braces`:** a reference that's a number is followed, after at most spaces, by the
+  whole word "across" or "down" in any case, as in `{2} across`. That goes for wording, notes and
+  every line above the grid. The word may be wordplay, so it's left as it is. If it's a direction,
+  write `{2 across}`. This can't catch `{2}d`, `{2}-across`, `{2} (down)`, a word on the next line,
+  or one after a reference that's spelled out.
 
 ## What's proved, and what's tested
 The proofs start once the file has been read and its grid numbered, and end at the new file's text.

@@ -1,4 +1,6 @@
 // Points out what may mislead a solver, or give an answer away, once the file is renumbered.
+import unicode
+import ./answer { is_letter }
 import ./clue { Clue, Piece, pieces_text }
 import ./printing { is_for_solver }
 
@@ -13,12 +15,33 @@ fn stray_note(pieces: [Piece]) -> List<Text> {
   ["what follows \"//\" looks like a note, but the puzzle prints it"]
 }
 
+fn is_part_of_word(c: Char) -> Bool {
+  is_letter(c) or c.is_digit() or unicode.category(c) == :nonspacing_mark
+}
+
+// The word may be wordplay, so it's never corrected.
+fn stray_directions(pieces: [Piece]) -> List<Text> {
+  var remarks = List<Text>()
+  for at in 1..pieces.size {
+    (:reference(reference), :words(words)) = (pieces[at - 1], pieces[at]) else continue
+    (word, _) = unicode.split_prefix_where(unicode.trim(words), is_part_of_word)
+    if reference is :by_number(_) and word.lower_ascii() is "across" | "down" {
+      remarks.push(
+        "\"{word}\" is outside the braces of {reference.text()}, so it isn't kept up to date"
+      )
+    }
+  }
+
+  remarks
+}
+
 // Returns the remarks on a line above the grid.
 pub fn line_remarks(line: [Piece]) -> List<Text> {
-  if is_for_solver(line) { left_in_braces(line) + stray_note(line) } else { [] }
+  if not is_for_solver(line) { return stray_directions(line) }
+  left_in_braces(line) + stray_note(line) + stray_directions(line)
 }
 
 pub fn clue_remarks(clue: Clue) -> List<Text> {
   if clue.list is none { return [] }
-  stray_note(clue.wording)
+  stray_note(clue.wording) + stray_directions(clue.wording) + stray_directions(clue.note_pieces())
 }
