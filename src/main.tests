@@ -705,3 +705,32 @@ test "a direction outside the braces is left as it is, and pointed out" with sce
     expect run_command("--puzzle in").exit_code == 0
   })
 }
+
+test "brackets that look like a count are kept as wording, and pointed out" with scenarios {
+  (brackets, quoted) = each(
+    ("(4 letters)", "(4 letters)"),
+    ("(4).", "(4)"),
+    ("(3/6)", "(3/6)"),
+    ("(9) (two words)", "(9)"),
+  )
+  stdout = """
+    +---+---+---+---+---+---+---+
+    |1  |   |   |###|2  |   |   |
+    |   |   |   |###|   |   |   |
+    +---+---+---+---+---+---+---+
+
+    Across
+    1. Pet {brackets} (3)
+    2. Hound (1984) (3)
+
+    """
+  stderr = """
+    1 across (CAT): {quoted} looks like a count, but is kept as wording
+    0 clues renumbered, 0 references corrected
+
+    """
+  with_tool(() => {
+    write_file("in", "{cat_and_dog}1. Pet {brackets} = CAT\n2. Hound (1984) (3) = DOG\n")
+    expect run_command("--puzzle in") == CommandResult { stdout, stderr }
+  })
+}
