@@ -109,3 +109,42 @@ test "each number that's followed by a direction is pointed out, except on the s
   expect count_remarks("outside the braces", text, place)
     == if place.is_shelved() { 0 } else { stray }
 }
+
+table Opening | text: Str | is_short_number: Bool {
+  one_digit   | "4"       | true
+  two_digits  | "12"      | true
+  nought      | "0"       | true
+  padded      | " 4"      | true
+  three       | "007"     | false
+  year        | "1984"    | false
+  word        | "a 4"     | false
+  reference   | `{2}`     | false
+  empty       | ""        | false
+}
+
+table Closing | text: Str {
+  plain       | ")"
+  stop        | ")."
+  letters     | " letters)"
+  slash       | "/a)"
+  ordinal     | "th)"
+  remark      | ") (two words)"
+  nested      | " (or so))"
+  unclosed    | ""
+}
+
+test "each bracket in listed wording that begins with a short number is pointed out" (
+  brackets: [(Opening, Closing); 3],
+) {
+  set_time_limit(120s)
+  place = each(Place.all)
+  text = brackets.map(((opening, closing)) => "({opening.text}{closing.text}").join(" b ")
+  stale = brackets.count(((opening, _)) => opening.is_short_number)
+  expect count_remarks("looks like a count", text, place)
+    == if place is :wording | :coming_back { stale } else { 0 }
+}
+
+test "a count that's corrected isn't also pointed out" {
+  puzzle = Puzzle.parse("Grid:\nCAT\nAcross:\n1. Pet {each("(3)", "(4)", "(9, two words)")} = CAT")
+  expect remarks_with("looks like a count", puzzle).is_empty()
+}
