@@ -45,6 +45,7 @@ None.
 - Inside wording or a note, brackets are a count just when they would be before the answer. So wording may have `(1984) =` or `(4 letters) //`.
 - A clue or a line gets one remark for all its `//`. One that's between braces above the grid gets none, since the puzzle hides it.
 - "Across" or "down" after a reference is a whole word unless a letter, a digit or an accent comes next, so `{2} down-at-heel` gets a remark. Tabs and other white space before it count as spaces.
+- A bracket looks like a count even if spaces come before its number, or it's never closed. A reference in brackets, as in `({2})`, doesn't, though the puzzle prints it as `(2)`.
 - If two answers have the same letters, as RESIGN and RE-SIGN do, an answer in braces goes to the one with its word breaks.
 - In a copy, tabs and other white space count as spaces: before the `//` of a note above the grid, in a blank line and at the ends of a clue's note.
 - A line above the grid is printed without any byte-order marks at its start or carriage returns at its end. A `//` later in the line doesn't start a note, even after a lone carriage return.

@@ -117,6 +117,10 @@ or its line above the grid. They skip the shelf, and only the first makes a puzz
   every line above the grid. The word may be wordplay, so it's left as it is. If it's a direction,
   write `{2 across}`. This can't catch `{2}d`, `{2}-across`, `{2} (down)`, a word on the next line,
   or one after a reference that's spelled out.
+- **`looks like a count`:** wording still has round brackets that begin with a number of one or two
+  digits, such as `(4 letters)`, `(4).`, `(3/6)` or `(9) (two words)`. They're kept as wording, and the
+  right count follows them. `(1984)` gets no remark. This can't catch `(four letters)`, `[4]` or a
+  count with no brackets, and can't tell a stale count from wordplay such as `(1-0)`.
 
 ## What's proved, and what's tested
 The proofs start once the file has been read and its grid numbered, and end at the new file's text.

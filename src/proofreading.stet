@@ -35,6 +35,21 @@ fn stray_directions(pieces: [Piece]) -> List<Text> {
   remarks
 }
 
+// References keep their braces here, so the 2 in "({2})" isn't taken for a count.
+fn stray_counts(wording: [Piece]) -> List<Text> {
+  text = pieces_text(wording, :file)
+  var remarks = List<Text>()
+  for opened in text.split('(').list()[1..] {
+    (digits, _) = unicode.split_prefix_where(unicode.trim(opened), c => c.is_digit())
+    if digits.size is 1 | 2 {
+      brackets = if opened.cut(')') is (inside, some(_)) { "({inside})" } else { "({digits}" }
+      remarks.push("{brackets} looks like a count, but is kept as wording")
+    }
+  }
+
+  remarks
+}
+
 // Returns the remarks on a line above the grid.
 pub fn line_remarks(line: [Piece]) -> List<Text> {
   if not is_for_solver(line) { return stray_directions(line) }
@@ -43,5 +58,8 @@ pub fn line_remarks(line: [Piece]) -> List<Text> {
 
 pub fn clue_remarks(clue: Clue) -> List<Text> {
   if clue.list is none { return [] }
-  stray_note(clue.wording) + stray_directions(clue.wording) + stray_directions(clue.note_pieces())
+  stray_note(clue.wording)
+    + stray_counts(clue.wording)
+    + stray_directions(clue.wording)
+    + stray_directions(clue.note_pieces())
 }
