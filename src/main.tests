@@ -734,3 +734,41 @@ test "brackets that look like a count are kept as wording, and pointed out" with
     expect run_command("--puzzle in") == CommandResult { stdout, stderr }
   })
 }
+
+test "a sharp s matches the grid in either case" with scenarios {
+  (squares, spelling) = each(("STRAẞE", "Straße"), ("Straße", "STRAẞE"))
+  contents = "Grid:\n{squares}\n\nAcross:\n1. Weg (6) = {spelling}\n"
+  with_tool(() => expect_updated(contents, contents))
+}
+
+test "an accent with no character of its own is kept, and isn't counted" with scenarios {
+  top = "Grid:\nOYO#STRAẞE#SPINALTAP\n\nAcross:\n"
+  (band, empire) = ("Spin\u{308}al Tap", "\u{1ecc}\u{300}y\u{1ecd}\u{301}")
+  with_tool(
+    () => expect_updated(
+      "{top}1. Weg (6) = Straße\n2. Band (9) = {band}\n3. Empire = {empire}\n",
+      "{top}1. Empire (3) = {empire}\n2. Weg (6) = Straße\n3. Band (6,3) = {band}\n",
+    )
+  )
+}
+
+test "such an accent in the grid stays in its letter's square" with scenarios {
+  top = "Grid:\nTAP#SPIN\u{308}\n\nAcross:\n"
+  solution = """
+    DRAFT
+
+    +---+---+---+---+---+---+---+---+
+    |1  |   |   |###|2  |   |   |   |
+    | T | A | P |###| S | P | I | N\u{308} |
+    +---+---+---+---+---+---+---+---+
+
+    Across
+    1. TAP
+    2. SPIN\u{308}
+
+    """
+  with_tool(() => {
+    expect_updated(top, "{top}1. (3) = TAP\n2. (4) = SPIN\u{308}\n")
+    expect_printed("--solution --draft", top, solution)
+  })
+}
