@@ -40,3 +40,21 @@ test "any answer's count adds up to its letters" (spelling: Text) {
   sizes = answer.count().replace("-", ",").split(',').filter_map(size => size.to_int())
   expect sizes.sum() == answer.letters.size
 }
+
+// Every letter that has a case comes before this.
+const cased_end = 0x1f000
+
+test "any letter matches itself in every case" {
+  for code in 0..cased_end {
+    c = Char.of(u32(code)) else continue
+    letters = letters_of("{c}") else continue
+    for other in [unicode.upper_char(c), unicode.lower_char(c), unicode.title_char(c)] {
+      expect letters_of("{other}") == letters
+    }
+  }
+}
+
+test "an accent is only passed over on a Latin letter" {
+  expect Answer.parse(each("\u{308}A", "A \u{308}B", "A'\u{308}", "ж\u{301}", "A\u{941}")) is none
+  expect letters_of("й") != letters_of("и")
+}

@@ -90,3 +90,34 @@ test "a CR may be inside a line that's above the lists" {
   puzzle = Puzzle.parse("Prize\r12\nGrid:\nC\rAT\n")
   expect puzzle.preamble == [[:words("Prize\r12")]] and puzzle.grid_text == "Grid:\nC\rAT\n"
 }
+
+// Unicode's block of combining accents.
+type Accent = u32 where 0x300 <= it <= 0x36f
+
+data Typed { letter: u8, is_capital: Bool, accents: [Accent?; 2] }
+
+const latin_letters = "abcdefghijklmnopqrstuvwxyzßæœøłđ".char_list()
+const latin_capitals = "ABCDEFGHIJKLMNOPQRSTUVWXYZẞÆŒØŁĐ".char_list()
+
+fn Typed.text(self) -> Text {
+  letters = if @is_capital { latin_capitals } else { latin_letters }
+  accents = @accents.filter_map(accent => Char.of(try accent)).map(accent => "{accent}")
+  "{letters[Int(@letter) % letters.size]}{accents.join("")}"
+}
+
+test "whatever their case and accents, an answer matches its squares and is counted by them" (
+  pairs: [(Typed, Typed); 3],
+) {
+  spelling = pairs.map(((typed, _)) => typed.text()).join("")
+  squares = pairs.map(((typed, square)) => Typed { ..square, letter: typed.letter }.text())
+  puzzle = Puzzle.parse("Grid:\n{squares.join(each("", " ", "\n"))}\nAcross:\n1. a = {spelling}")
+  (answer, word) = (puzzle.clues[0].answer, puzzle.grid.entries[0].word)
+  expect answer.letters == word.letters
+  expect answer.count() == "3" and word.count() == "3"
+  expect answer.spelling == spelling and word.spelling == unicode.nfc(squares.join(""))
+}
+
+test "an accent in the grid is refused unless it's on a Latin letter" {
+  row = each("\u{308}A", "A \u{308}B", "A#\u{308}", "Aд\u{308}")
+  expect Puzzle.parse("Grid:\n{row}") fails Mistake { line: 2, problem: :bad_square('\u{308}') }
+}
