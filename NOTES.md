@@ -20,7 +20,7 @@ None.
 
 ## Other rules
 - An entry is two or more white squares in a row. A grid needn't be square or symmetrical.
-- Answers match the grid whatever their case, Latin accents (Ø is O) and punctuation. Apostrophes and `" . ! ? :` aren't counted, and a comma splits words. An answer can't hold digits or other marks.
+- Answers match the grid whatever their case, Latin accents (Ø is O) and punctuation. Apostrophes and `" . ! ? :` aren't counted, and a comma splits words. An answer can't hold digits or other marks, nor a separate accent that's on anything but a Latin letter, unless Unicode has one character for the two.
 - Answers with the same letters in the grid are one answer, as RESIGN and RE-SIGN are, and AÑO and ANO. Either fits the other's entry, and a reference to a shelved one goes to the one that's left.
 - Œ, Æ and ß each take one square, so ŒUVRE doesn't match OEUVRE.
 - When clues want the same entry, listed clues choose first, then shelved ones, then blanks with notes (listed before shelved), then new blanks (numbered `?`, in any list, with no note), then other blanks. Among each of those, a clue that still fits its numbers stays, then whole entries are taken, then answers are split between words, and then inside them. Ties go by the order in the file.
@@ -49,5 +49,5 @@ None.
 - If two answers have the same letters, as RESIGN and RE-SIGN do, an answer in braces goes to the one with its word breaks.
 - In a copy, tabs and other white space count as spaces: before the `//` of a note above the grid, in a blank line and at the ends of a clue's note.
 - A line above the grid is printed without any byte-order marks at its start or carriage returns at its end. A `//` later in the line doesn't start a note, even after a lone carriage return.
-- A square's width is counted in characters, however wide they look. A letter that's typed with a separate accent is printed as one character.
+- A letter with its accents takes one square, and one place in a square's width however wide it looks. In the grid, and so in a new blank, a separate accent is joined to its letter where Unicode has one character for the two.
 - A clue that comes back from the shelf in this renumbering is printed like any other, and can make the puzzle unfinished.

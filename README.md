@@ -66,6 +66,11 @@ Shelf:
 - A new blank, such as `?. = RED SETTER`, replaces the blanks that have its entries, unless they have
   notes. If it finds no place and has no note itself, it's dropped, and the report says so.
 - The count comes from the answer, so put spaces and hyphens there: `= JACK-IN-THE-BOX`.
+- Case and Latin accents don't matter in matching an answer to the grid, so `Straße` fits `STRAẞE` and
+  `Spin̈al Tap` fits `SPINALTAP`. The answer keeps its spelling, and an accent never adds to its count.
+  This can't match a letter that's written out as two, as in `STRASSE`, or ignore accents in other
+  alphabets. An accent has to be on its letter, and of letters with a stroke or a hook it knows only
+  Ø, Ł, Đ, Ħ and Ŧ.
 - An answer that's spread over several entries is found for you. It's listed at its first entry, and
   the others get a line such as `1. See 3`.
 - A reference goes in braces: `{5}`, `{5 down}`, `{5d}`, `{5, 12}` or `{RED SETTER}`. Its numbers are

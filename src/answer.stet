@@ -28,6 +28,13 @@ pub fn is_apostrophe(c: Char) -> Bool { c is '\'' | '‘' | '’' | '\u{2bb}' | 
 // Unicode classes two of the apostrophes as letters, but they take no square.
 pub fn is_letter(c: Char) -> Bool { unicode.is_letter(c) and not is_apostrophe(c) }
 
+// NFC leaves an accent after its letter if Unicode has no one character for the two, as in Spin̈al.
+pub fn is_latin_accent(mark: Char, letter: Char) -> Bool {
+  unicode.category(mark) == :nonspacing_mark
+    and unicode.script(mark) == :inherited
+    and unicode.script(letter) == :latin
+}
+
 // NFD splits off every accent but a stroke.
 fn without_stroke(capital: Char) -> Char {
   match capital {
@@ -45,15 +52,19 @@ fn without_stroke(capital: Char) -> Char {
 fn grid_letter(letter: Char) -> Char {
   is_latin = unicode.script(letter) == :latin
   base = if is_latin { unicode.nfd("{letter}").char_list()[0] } else { letter }
-  without_stroke(unicode.upper_char(base))
+
+  // Folding comes first, since ẞ is a capital that no small letter is raised to.
+  without_stroke(unicode.upper_char(unicode.fold_char(base)))
 }
 
 // Returns none if the text has no letters, or has something that can't go in a grid.
 pub fn Answer.parse(spelling: Str) -> Answer? {
-  var letters = List<Char>(), words = List<Word>(), gap: Gap? = :start
+  var letters = List<Char>(), words = List<Word>(), gap: Gap? = :start, previous = ' '
   for c in unicode.nfc(spelling).chars {
     invariant (gap == :start) == words.is_empty()
 
+    if is_latin_accent(c, previous) { continue }
+    previous = c
     if is_letter(c) {
       letters.push(grid_letter(c))
       if gap.take() is some(before) {

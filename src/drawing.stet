@@ -22,7 +22,7 @@ fn upper_half(square: Square, number: Int?, width: Size) -> Text {
 
 fn lower_half(square: Square, has_letters: Bool, width: Size) -> Text {
   letter = square else return "#".repeat(width)
-  if has_letters { " {letter}".pad_end(width) } else { " ".repeat(width) }
+  if has_letters { " {letter}" + " ".repeat(width - 2) } else { " ".repeat(width) }
 }
 
 pub fn grid_lines(grid: Grid, has_letters: Bool) -> List<Text> {

@@ -3,8 +3,8 @@ import ./answer { Answer }
 
 pub type Direction = across | down
 
-// A square holds a letter, or none if it's black.
-pub type Square = Char?
+// A square holds a letter with any accents, or none if it's black.
+pub type Square = Text?
 
 pub data Position { row: Size, column: Size }
 
@@ -50,9 +50,11 @@ pub type Grid { pub readonly rows: List<List<Square>>, pub readonly entries: Lis
     every i in 0..j { comes_before(@entries[i], @entries[j]) }
   }
 
-fn square_at(rows: [List<Square>], row: Int, column: Int) -> Square {
+fn square_at(rows: [List<Square>], row: Int, column: Int) -> Str? {
   squares = try rows.get(row)
-  squares.get(column) else none
+  square = try squares.get(column)
+  letter = try square
+  letter[..]
 }
 
 // Returns the word that starts at this square, if one does.
@@ -62,7 +64,7 @@ fn word_from(rows: [List<Square>], row: Int, column: Int, direction: Direction) 
 
   var spelling = "", size = 0
   while square_at(rows, row + size * row_step, column + size * column_step) is some(letter) {
-    spelling.push_char(letter)
+    spelling.add(letter)
     size += 1
   }
 

@@ -10,7 +10,7 @@ pub fn grid_of(picture: Str) -> Grid {
 }
 
 fn square_of(c: Char) -> Square {
-  if c == '#' { none } else { c }
+  if c == '#' { none } else { "{c}" }
 }
 
 // Builds a puzzle from such a picture, and lines with "; " between them that start under Across.

@@ -36,12 +36,19 @@ fn section_opened_by(line: Str) -> Section? {
 }
 
 fn parse_row(line: Str, rows_above: [List<Square>]) -> List<Square> {
-  var row = List<Square>()
+  var row = List<Square>(), previous = ' '
   for c in unicode.nfc(line).chars {
+    if answer.is_latin_accent(c, previous) {
+      edit letter = row[row.size - 1] else panic("a Latin letter has a white square")
+      letter.push_char(c)
+      continue
+    }
+
+    previous = c
     if c == '#' {
       row.push(none)
     } else if answer.is_letter(c) {
-      row.push(c)
+      row.push("{c}")
     } else if not c.is_space() {
       fail Problem.bad_square(c)
     }
