@@ -172,9 +172,9 @@ fn looks_like_count(text: Str) -> Bool {
     and sizes.all(size => size.size <= 2 and size.parse_digits(10) is some(1..=99))
 }
 
-fn split_count(text: Str, answer: Answer) -> (Str, Str?) {
+fn split_count(text: Str, right_count: Str) -> (Str, Str?) {
   if text.strip_suffix(")") is some(opened) and opened.cut_last('(') is (wording, some(count)) {
-    if count == answer.count() or looks_like_count(count) { return (unicode.trim(wording), count) }
+    if count == right_count or looks_like_count(count) { return (unicode.trim(wording), count) }
   }
 
   (text, none)
@@ -188,9 +188,9 @@ fn split_note(text: Str) -> (Str, Str?) {
 }
 
 // Says whether the text holds what looks like the end of a clue: a count, and then this mark.
-fn has_count_before(mark: Str, text: Str, answer: Answer) -> Bool {
+fn has_count_before(mark: Str, text: Str, right_count: Str) -> Bool {
   parts = text.split_text(mark).list()
-  parts[..parts.size - 1].any(part => split_count(unicode.trim(part), answer).1 is not none)
+  parts[..parts.size - 1].any(part => split_count(unicode.trim(part), right_count).1 is not none)
 }
 
 // Returns the first name after "See", if the text has nothing but names there.
@@ -216,12 +216,13 @@ pub fn Line.parse(text: Str, line: Int, list: Direction?) -> Line {
   (surface, some(padded)) = body.cut_last('=') else fail Problem.no_answer
   spelling = unicode.trim(padded)
   answer = Answer.parse(spelling) else fail Problem.bad_answer(spelling)
-  (wording, count) = split_count(unicode.trim(surface), answer)
-  if count is none and note_text is some(written) and has_count_before("=", written, answer) {
+  right_count = answer.count()
+  (wording, count) = split_count(unicode.trim(surface), right_count)
+  if count is none and note_text is some(written) and has_count_before("=", written, right_count) {
     fail Problem.split_wording
   }
 
-  if has_count_before("=", wording, answer) or has_count_before("//", wording, answer) {
+  if has_count_before("=", wording, right_count) or has_count_before("//", wording, right_count) {
     fail Problem.note_in_wording
   }
 

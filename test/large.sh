@@ -96,3 +96,20 @@ hidden=$(grep -c '^Theme {[A-Z]' themed)
 "$PROGRAM" --puzzle --draft themed > printed 2> report
 test "$(grep -c '^Theme \[?\]' printed)" = "$hidden"
 test "$(grep -c '^Theme [0-9]' printed)" = "$((written - hidden))"
+
+# With a slip of each kind in every clue and every line above the grid, each gets its remark.
+sed 's/ is / down \/\/ {is} /' preamble > slips
+sed -E 's/Clue (\{[^}]*\})/Clue \1 Across \/\/ (4 letters)/' original >> slips
+"$PROGRAM" --puzzle --draft slips > printed 2> report
+test "$(grep -c 'left in braces' report)" = "$written"
+test "$(grep -c 'looks like a note' report)" = "$((2 * written))"
+test "$(grep -c 'outside the braces' report)" = "$((2 * written))"
+test "$(grep -c 'looks like a count' report)" = "$written"
+
+# Looking for counts in a long clue doesn't take longer for each word of a long answer.
+awk 'BEGIN {
+  printf "Grid:\nCAT\nAcross:\n1."
+  for (n = 0; n < 100000; n++) printf " (a) ="
+  for (n = 0; n < 100000; n++) printf " A"
+}' > long
+timeout 30 "$PROGRAM" long 2> report
