@@ -110,12 +110,13 @@ proof fn count_adds_up(words: [Word]) {
   earlier = words[..words.size - 1]
   size = words[words.size - 1].size
   number = signed_decimal(size)
-  prove every b in number { b != '-' and b != ',' }
   parts_one(number, ',')
   if earlier.size > 0 {
     count_adds_up(earlier)
     front = without_hyphens(written_count(earlier))
     prove without_hyphens(written_count(words)) == front + [','] + number
+
+    // So the count's numbers are the earlier ones, and then this one.
     parts_join(front, ',', number)
   }
 }

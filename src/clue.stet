@@ -122,6 +122,7 @@ pub fn parse_note(text: Str) -> List<Piece> {
 
   var pieces = List<Piece>(), done = 0, opened: Int? = none
   for at, byte in text.bytes {
+    // The bytes from `done` on become words, unless a pair closes and is cut out of them.
     invariant done <= at and not has_pair_of_braces(text.bytes[done..at])
     invariant if opened is some(start) {
       done <= start < at

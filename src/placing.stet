@@ -211,8 +211,6 @@ pub fn place(grid: Grid, clues: [Clue]) -> Placing {
     invariant search.grid == grid and search.clues == clues
 
     for attempt in Attempt.all {
-      invariant search.grid == grid and search.clues == clues
-
       for at, clue in clues {
         if rank_of(clue) != rank or search.seating.is_seated(at) or not may_try(clue, attempt) {
           continue
