@@ -23,6 +23,7 @@ None.
 - Answers match the grid whatever their case, Latin accents (Ø is O) and punctuation. Apostrophes and `" . ! ? :` aren't counted, and a comma splits words. An answer can't hold digits or other marks, nor a separate accent that's on anything but a Latin letter, unless Unicode has one character for the two.
 - Answers with the same letters in the grid are one answer, as RESIGN and RE-SIGN are, and AÑO and ANO. Either fits the other's entry, and a reference to a shelved one goes to the one that's left.
 - Œ, Æ and ß each take one square, so ŒUVRE doesn't match OEUVRE.
+- A free-standing ˇ or ˆ isn't an accent on a letter. Unicode calls it a letter, so it takes a square.
 - When clues want the same entry, listed clues choose first, then shelved ones, then blanks with notes (listed before shelved), then new blanks (numbered `?`, in any list, with no note), then other blanks. Among each of those, a clue that still fits its numbers stays, then whole entries are taken, then answers are split between words, and then inside them. Ties go by the order in the file.
 - A listed clue is only shelved if it can't be added however the other listed clues are split. Nothing moves to make room for a shelved clue.
 - A shelved clue comes back whenever its answer's entries have only blanks, even if it was shelved by hand. So does a shelved blank with a note, if those blanks have none.

@@ -61,21 +61,23 @@ Shelf:
   `1. E = mc // squared (6) = ENERGY`. Other notes may hold `=`.
 - Wording can't have a count followed by `=` or `//`, with at most spaces between, since that's a
   mistyped note. So `1. Pet (3) = CAT / C + AT = CAT` and `1. (3) // try hidden = CAT` are mistakes,
-  even on the shelf. This can't catch one with no count before it, as in `1. Pet = CAT / C + AT = CAT`,
-  or with one slash before the answer, as in `1. Pet (3) / hidden = CAT`.
-- A new blank, such as `?. = RED SETTER`, replaces the blanks that have its entries, unless they have
-  notes. If it finds no place and has no note itself, it's dropped, and the report says so.
+  even on the shelf. This can't catch one with no count before it, as in
+  `1. Pet = CAT / C + AT = CAT`, or with one slash before the answer, as in
+  `1. Pet (3) / hidden = CAT`.
+- A new blank, such as `?. = RED SETTER`, replaces the blanks that have its entries, unless they
+  have notes. If it finds no place and has no note itself, it's dropped, and the report says so.
 - The count comes from the answer, so put spaces and hyphens there: `= JACK-IN-THE-BOX`.
-- Case and Latin accents don't matter in matching an answer to the grid, so `Straße` fits `STRAẞE` and
-  `Spin̈al Tap` fits `SPINALTAP`. The answer keeps its spelling, and an accent never adds to its count.
-  This can't match a letter that's written out as two, as in `STRASSE`, or ignore accents in other
-  alphabets. An accent has to be on its letter, and of letters with a stroke or a hook it knows only
-  Ø, Ł, Đ, Ħ and Ŧ.
+- Case and Latin accents don't matter in matching an answer to the grid, so `Straße` fits `STRAẞE`
+  and `Spin̈al Tap` fits `SPINALTAP`. The answer keeps its spelling, and an accent never adds to its
+  count. This can't match a letter that's written out as two, as in `STRASSE`, or ignore accents in
+  other alphabets. An accent has to be on its letter, and of letters with a stroke or a hook it
+  knows only Ø, Ł, Đ, Ħ and Ŧ.
 - An answer that's spread over several entries is found for you. It's listed at its first entry, and
   the others get a line such as `1. See 3`.
-- A reference goes in braces: `{5}`, `{5 down}`, `{5d}`, `{5, 12}` or `{RED SETTER}`. Its numbers are
-  those at the start of the file's lines, so **leave those alone when you change the grid.** While
-  an answer is out of the grid, references to it spell it out. Numbers outside braces aren't touched.
+- A reference goes in braces: `{5}`, `{5 down}`, `{5d}`, `{5, 12}` or `{RED SETTER}`. Its numbers
+  are those at the start of the file's lines, so **leave those alone when you change the grid.**
+  While an answer is out of the grid, references to it spell it out. Numbers outside braces aren't
+  touched.
 - In a note, numbers in braces are a reference too. Words in braces there only become numbers if
   they're spelled exactly, capitals too, as an answer in the new Across or Down list. Any other
   brace in a note, as in `{s}CAT`, stays as it is.
@@ -103,9 +105,9 @@ updated file would have them. Empty parts and the shelf are left out, and lines 
 
 A puzzle is unfinished if, after renumbering, its Across or Down list has a blank, or wording with a
 spelled-out reference, or if the puzzle would have `[?]` for a pair of braces above the grid. Notes,
-the shelf and lines that start with `//` don't count. Both options then print nothing, end the report
-by saying that it's not ready, and exit with 3. Add `--draft` to either to print it anyway, for a
-test solver, with `DRAFT` at the top. That makes no difference to a finished puzzle.
+the shelf and lines that start with `//` don't count. Both options then print nothing, end the
+report by saying that it's not ready, and exit with 3. Add `--draft` to either to print it anyway,
+for a test solver, with `DRAFT` at the top. That makes no difference to a finished puzzle.
 
 ## Slips that are pointed out
 Every run's report has these remarks, on the file as it is after renumbering. Each names its clue,
@@ -123,9 +125,9 @@ or its line above the grid. They skip the shelf, and only the first makes a puzz
   write `{2 across}`. This can't catch `{2}d`, `{2}-across`, `{2} (down)`, a word on the next line,
   or one after a reference that's spelled out.
 - **`looks like a count`:** wording still has round brackets that begin with a number of one or two
-  digits, such as `(4 letters)`, `(4).`, `(3/6)` or `(9) (two words)`. They're kept as wording, and the
-  right count follows them. `(1984)` gets no remark. This can't catch `(four letters)`, `[4]` or a
-  count with no brackets, and can't tell a stale count from wordplay such as `(1-0)`.
+  digits, such as `(4 letters)`, `(4).`, `(3/6)` or `(9) (two words)`. They're kept as wording, and
+  the right count follows them. `(1984)` gets no remark. This can't catch `(four letters)`, `[4]` or
+  a count with no brackets, and can't tell a stale count from wordplay such as `(1-0)`.
 
 ## What's proved, and what's tested
 The proofs start once the file has been read and its grid numbered, and end at the new file's text.
@@ -157,8 +159,8 @@ These are proved of single steps:
 - A clue's line in the puzzle shows nothing of its note, and no letter from its answer or from a
   spelled-out reference.
 - Above the grid, a copy's references have the new file's numbers, without braces. The puzzle has
-  `[?]` for every other reference or innermost pair of braces, and no such pair is read as plain
-  words.
+  `[?]` for every other reference, and for whatever else was read as a pair of braces. What's read
+  as plain words there never holds a whole pair.
 - A puzzle that isn't a draft has no `[?]` in place of anything in braces, above the grid or in a
   listed clue's wording.
 - A copy that's found to be unfinished has the line `DRAFT`, and isn't printed unless a draft is
@@ -168,7 +170,8 @@ These are proved of single steps:
 - Looking up an answer in braces gives a label with the same word breaks, if there's one.
 
 Only tested:
-- The rest of reading the file: which brackets are a count, which braces are references, which clue
+- The rest of reading the file: which brackets are a count, which wording is a mistyped note, where
+  each pair of braces starts and ends and whether it's a reference, which clue
   a "See" line belongs to, and that no byte above the grid is lost.
 - Numbering the grid.
 - Dividing an answer into words and letters, and which letters count as the same, as é and E do.
@@ -177,12 +180,14 @@ Only tested:
   The proofs alone would allow every clue to be shelved.
 - That a second run changes nothing.
 - The rest of a copy: which lines above the grid are notes, that the others are all printed and how
-  their ends are tidied, whether it's unfinished, where numbers and letters go in the grid, the
-  solution's notes, joining its parts, and which copy or draft each option asks for.
+  their ends are tidied, that a blank makes it a draft and that a finished one isn't, where numbers
+  and letters go in the grid, the solution's notes, joining its parts, and which copy or draft each
+  option asks for.
 - Saving the text, and that a crash or a second run at the same time leaves the old file or the new.
-- The report, the messages and the exit codes.
+- The report, with its remarks on slips, the messages and the exit codes.
 
 Generated puzzles, written in the many ways that a setter might, are put through changes of grid and
 back. A separate reader checks each result against the rules for clues above, and that nothing waits
 on the shelf while its answer is free. Their copies are compared with ones that separate code makes
-from the updated file.
+from the updated file. Others are printed after their shelves have been changed or cleared, to check
+that no answer shows.
