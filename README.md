@@ -171,8 +171,8 @@ These are proved of single steps:
 
 Only tested:
 - The rest of reading the file: which brackets are a count, which wording is a mistyped note, where
-  each pair of braces starts and ends and whether it's a reference, which clue
-  a "See" line belongs to, and that no byte above the grid is lost.
+  each pair of braces starts and ends and whether it's a reference, which clue a "See" line
+  belongs to, and that no byte above the grid is lost.
 - Numbering the grid.
 - Dividing an answer into words and letters, and which letters count as the same, as é and E do.
 - That a reference stays with its own clue when its letters are in the grid twice.

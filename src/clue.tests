@@ -14,6 +14,7 @@ test "a tidy line is written as it was read" {
     "1. Down payment for \{RED SETTER} (7) = DEPOSIT",
     "1. ...E = mc² (said Dr. E) (6) = ENERGY // a = b // c (2)",
     "1. Either // or (6) = CHOICE",
+    "1. Strokes (2)/ / (7) = SLASHES",
     "1. See 5 (3) = ELY",
   )
   expect tidied(line) == line
@@ -202,8 +203,8 @@ test "in the solution, a note loses the spaces at its ends and the braces around
 // In a shape, "C" stands for any count, and "x" for anything else that isn't a space.
 table Typed   | text: Str               | shape: Str {
   word        | "a"                     | "x"
-  space       | " "                     | ""
-  other_space | "\t\u{a0}"              | ""
+  space       | " "                     | " "
+  other_space | "\t\u{a0}"              | " "
   slash       | "/"                     | "/"
   slashes     | "//"                    | "//"
   equals      | "="                     | "="
@@ -224,7 +225,8 @@ test "wording is refused just when it has a count and then an equals sign or two
 
   wording = "a{parts.map(part => part.text).join("")}{each("", " b")}"
   line = "1. {wording} (3) = CAT{each("", " // a (3) = b")}"
-  if shape.contains("C=") or shape.contains("C//") {
+  after_counts = shape.split('C').map(rest => rest.trim_start())
+  if after_counts[1..].any(rest => rest.starts_with("=") or rest.starts_with("//")) {
     expect parsed(line) fails :note_in_wording
   } else {
     expect pieces_text(parsed(line).wording, :file) == unicode.trim(wording)
