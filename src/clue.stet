@@ -1,7 +1,7 @@
 // One line of a clue list, such as `5, 12 down. Dog after {3} (3,6) = RED SETTER // a note`.
 import unicode
-import ./answer { Answer, is_apostrophe, is_hyphen, written_count }
-import ./grid { Direction, Name, names_text, written_names }
+import ./answer { Answer, is_apostrophe, is_hyphen }
+import ./grid { Direction, Name }
 import ./mistake { Problem }
 
 // A reference names a clue by its numbers, or else by its answer. Braces have other uses in a note,
@@ -28,9 +28,6 @@ pub data Pointer { from: Name, to: Name }
 // "?. See 5" is a pointer from nowhere.
 pub type Line = clue(Clue) | pointer(Pointer?)
 
-// What a line is written for: the setter's own file, or one of the copies that she sends out.
-pub type Edition = file | puzzle | solution
-
 pub fn Clue.is_blank(self) -> Bool { @wording.is_empty() }
 
 // Only a blank with no note can be dropped without losing some of the setter's work.
@@ -43,6 +40,11 @@ pub fn Clue.note_pieces(self) -> [Piece] { @note else [] }
 
 // Says whether the puzzle has "[?]" in its place.
 pub fn Piece.is_hidden(self) -> Bool { self is not :words(_) | :reference(:by_number(_)) }
+
+// The puzzle has no "[?]" in place of any of these.
+pub spec fn hides_nothing(pieces: [Piece]) -> Bool {
+  every piece in pieces { piece is :words(_) | :reference(:by_number(_)) }
+}
 
 pub fn references_in(pieces: [Piece]) -> List<Reference> {
   pieces.filter_map(piece => if piece is :reference(reference) { reference } else { none })
@@ -229,153 +231,4 @@ pub fn Line.parse(text: Str, line: Int, list: Direction?) -> Line {
 
   note = if note_text is some(written) { parse_note(written) } else { none }
   :clue(Clue { line, list, label, wording: parse_wording(wording), count, answer, note })
-}
-
-pub spec fn written_piece(piece: Piece) -> [u8] {
-  match piece {
-    :words(words) | :aside(words) => words.bytes
-    :reference(:by_number(names)) => ['{'] + written_names(names) + ['}']
-    :reference(:by_answer(answer) | :by_spelling(answer)) => ['{'] + answer.spelling.bytes + ['}']
-  }
-}
-
-// In a copy, numbers lose their braces. The puzzle hides anything else that's in braces.
-pub spec fn shown_piece(piece: Piece, edition: Edition) -> [u8] {
-  match (piece, edition) {
-    (:reference(:by_number(names)), :puzzle | :solution) => written_names(names)
-    (:reference(_) | :aside(_), :puzzle) => "[?]"
-    else => written_piece(piece)
-  }
-}
-
-// The puzzle has no "[?]" in place of any of these.
-pub spec fn hides_nothing(pieces: [Piece]) -> Bool {
-  every piece in pieces { piece is :words(_) | :reference(:by_number(_)) }
-}
-
-pub spec fn written_pieces(pieces: [Piece], edition: Edition) -> [u8] {
-  pieces.flat_map(piece => shown_piece(piece, edition))
-}
-
-// The first number leaves its direction to the list's heading.
-spec fn written_label(clue: Clue) -> [u8] {
-  first = clue.label.first() else return "?"
-  if first.direction != clue.list { return written_names(clue.label) }
-  written_names(clue.label.with_item_at(0, Name { number: first.number, direction: none }))
-}
-
-// The line that README.md describes: `NUMBER. Wording (count) = ANSWER // note`.
-spec fn written_in_file(clue: Clue) -> [u8] {
-  var line = written_label(clue) + ". "
-  if clue.wording.size > 0 { line = line + written_pieces(clue.wording, :file) + " " }
-
-  line = line + "(" + written_count(clue.answer.words) + ") = " + clue.answer.spelling
-  note = clue.note else return line
-  line + " //" + written_pieces(note, :file)
-}
-
-spec fn written_in_puzzle(clue: Clue) -> [u8] {
-  wording = if clue.wording.size == 0 {
-    "[no clue]".bytes
-  } else {
-    written_pieces(clue.wording, :puzzle)
-  }
-
-  written_label(clue) + ". " + wording + " (" + written_count(clue.answer.words) + ")"
-}
-
-spec fn written_in_solution(clue: Clue) -> [u8] {
-  written_label(clue) + ". " + clue.answer.spelling + clue.explanation()
-}
-
-pub spec fn written_line(clue: Clue, edition: Edition) -> [u8] {
-  match edition {
-    :file => written_in_file(clue)
-    :puzzle => written_in_puzzle(clue)
-    :solution => written_in_solution(clue)
-  }
-}
-
-pub fn Reference.text(self) -> Text {
-  claim result == written_piece(:reference(self))
-
-  match self {
-    :by_number(names) => "\{{names_text(names)}}"
-    :by_answer(answer) | :by_spelling(answer) => "\{{answer.spelling}}"
-  }
-}
-
-pub fn pieces_text(pieces: [Piece], edition: Edition) -> Text {
-  claim result == written_pieces(pieces, edition)
-
-  var text = ""
-  for piece in pieces {
-    match piece {
-      :words(words) => text.add(words)
-      :reference(:by_number(names)) if edition != :file => text.add(names_text(names))
-      :reference(_) | :aside(_) if edition == :puzzle => text.add("[?]")
-      :reference(reference) => text.add(reference.text())
-      :aside(aside) => text.add(aside)
-    }
-  }
-
-  text
-}
-
-fn Clue.label_text(self) -> Text {
-  claim result == written_label(self)
-
-  if @label.is_empty() { return "?" }
-  var label = copy @label
-  if label[0].direction == @list { label[0].direction = none }
-  names_text(label)
-}
-
-fn Clue.file_line(self) -> Text {
-  claim result == written_in_file(self)
-
-  var text = "{@label_text()}. "
-  if not @is_blank() { text.add("{pieces_text(@wording, :file)} ") }
-  text.add("({@answer.count()}) = {@answer.spelling}")
-  if @note is some(note) { text.add(" //{pieces_text(note, :file)}") }
-  text
-}
-
-fn Clue.puzzle_line(self) -> Text {
-  claim result == written_in_puzzle(self)
-
-  wording = if @is_blank() { "[no clue]" } else { pieces_text(@wording, :puzzle) }
-  "{@label_text()}. {wording} ({@answer.count()})"
-}
-
-// Returns what follows the answer in the solution.
-fn Clue.explanation(self) -> Text {
-  note = pieces_text(@note_pieces(), :solution)
-  trimmed = unicode.trim(note)
-  if trimmed.is_empty() { "" } else { ": {trimmed}" }
-}
-
-// Returns the clue's line. Its count always comes from its answer.
-pub fn Clue.text(self, edition: Edition = :file) -> Text {
-  claim result == written_line(self, edition)
-
-  match edition {
-    :file => @file_line()
-    :puzzle => @puzzle_line()
-    :solution => "{@label_text()}. {@answer.spelling}{@explanation()}"
-  }
-}
-
-// Two clues look the same in the puzzle whatever their notes are, and whatever letters are in their
-// answers and their spelled-out references.
-pub proof fn puzzle_hides_secrets(one: Clue, other: Clue) {
-  require one.label == other.label and one.list == other.list
-  require one.answer.words == other.answer.words
-  require one.wording.size == other.wording.size
-  require every at, piece in one.wording {
-    piece == other.wording[at]
-      or (piece, other.wording[at]) is (:reference(:by_answer(_)), :reference(:by_answer(_)))
-  }
-
-  claim written_line(one, :puzzle) == written_line(other, :puzzle)
 }

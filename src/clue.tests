@@ -1,9 +1,11 @@
-fn parsed(text: Str) -> Clue {
-  :clue(clue) = Line.parse(text, 1, :across) else panic("it's only a pointer")
+import ./editions { clue_line, pieces_text }
+
+pub fn parsed(text: Str, list: Direction = :across) -> Clue {
+  :clue(clue) = Line.parse(text, 1, list) else panic("it's only a pointer")
   clue
 }
 
-fn tidied(text: Str) -> Text { parsed(text).text() }
+fn tidied(text: Str) -> Text { clue_line(parsed(text), :file) }
 
 test "a tidy line is written as it was read" {
   line = each(
@@ -96,7 +98,7 @@ test "any line that's accepted reads back with the same wording" (
   line =
     "1. {before.map(token => token.text).join("")}= CAT{after.map(token => token.text).join("")}"
   clue = parsed(line) catch _ { return }
-  expect parsed(clue.text()) == Clue { ..clue, count: clue.answer.count() }
+  expect parsed(clue_line(clue, :file)) == Clue { ..clue, count: clue.answer.count() }
 }
 
 table Fragment | text: Str {
@@ -173,32 +175,6 @@ const word_breaks: List<Char> = List
   .filled_by(0x3001, code => code)
   .filter_map(code => Char.of(u32(code)))
   .filter(c => c != '\r' and Answer.parse("A{c}B")?.words.size == 2)
-
-fn printed(line: Str, edition: Edition) -> Text {
-  :clue(clue) = Line.parse(line, 1, :down) else panic("{line} has an answer")
-  clue.text(edition)
-}
-
-test "in the puzzle, a clue is its label, wording and count" {
-  expect printed("3d, 1a. Dog of \{4}, \{5, 1d} or 2 (9) = Red Setter // see \{4}", :puzzle)
-    == "3, 1 across. Dog of 4, 5, 1 down or 2 (3,6)"
-}
-
-test "in the puzzle, a blank and a spelled-out reference give nothing away" {
-  expect printed("2. = T-BAR{each("", " // lift")}", :puzzle) == "2. [no clue] (1-3)"
-  expect printed("2. Unlike \{ELEPHANT} or \{ a yak } = TOT", :puzzle) == "2. Unlike [?] or [?] (3)"
-}
-
-test "in the solution, a line is its label and answer, unless its note has text" {
-  note = each("", " //", " // \t\u{a0}")
-  expect printed("3, 1a. {each("", "Dog of \{CAT}")} = Red Setter{note}", :solution)
-    == "3, 1 across. Red Setter"
-}
-
-test "in the solution, a note loses the spaces at its ends and the braces around its numbers" {
-  expect printed("4. Pet = CAT //\t \{s}CAT,  \{2d} \{\{3}} \{DOG} \{ :-}}\u{a0}", :solution)
-    == "4. CAT: \{s}CAT,  2 down \{3} \{DOG} \{ :-}}"
-}
 
 // In a shape, "C" stands for any count, and "x" for anything else that isn't a space.
 table Typed   | text: Str               | shape: Str {

@@ -1,7 +1,7 @@
 // The command, which is the only code that touches a file.
 import cli
 import io
-import ./clue { Edition }
+import ./editions { Edition }
 import ./layout
 import ./mistake { Mistake }
 import ./printing

@@ -1,7 +1,8 @@
 // Puts together a copy to send out: the puzzle for the solver, or its solution.
 import unicode
-import ./clue { Clue, Edition, Piece, hides_nothing, pieces_text, written_pieces }
+import ./clue { Clue, Piece, hides_nothing }
 import ./drawing { has_no_letters }
+import ./editions { Edition, pieces_text, written_pieces }
 import ./layout { Layout }
 import ./puzzle { Puzzle }
 import ./writing { list_lines, written_list }

@@ -1,7 +1,8 @@
 // Points out what may mislead a solver, or give an answer away, once the file is renumbered.
 import unicode
 import ./answer { is_letter }
-import ./clue { Clue, Piece, pieces_text }
+import ./clue { Clue, Piece }
+import ./editions { pieces_text, reference_text }
 import ./printing { is_for_solver }
 
 fn left_in_braces(line: [Piece]) -> List<Text> {
@@ -27,7 +28,7 @@ fn stray_directions(pieces: [Piece]) -> List<Text> {
     (word, _) = unicode.split_prefix_where(unicode.trim(words), is_part_of_word)
     if reference is :by_number(_) and word.lower_ascii() is "across" | "down" {
       remarks.push(
-        "\"{word}\" is outside the braces of {reference.text()}, so it isn't kept up to date"
+        "\"{word}\" is outside the braces of {reference_text(reference)}, so it isn't kept up to date"
       )
     }
   }

@@ -1,5 +1,6 @@
 // Tells the setter what has changed, and what she has left to do.
 import ./clue { Clue, Reference, references_in }
+import ./editions { reference_text }
 import ./grid { names_text }
 import ./layout { Layout }
 import ./proofreading
@@ -56,7 +57,7 @@ fn widened_references(references: [Reference], clues: [Clue], numbers: OldNumber
     target = clues[numbers.find(names) catch _ { panic("every reference has been followed") }]
     if not names.any(name => name.agrees_with(target.label[0])) {
       remarks.push(
-        "{reference.text()} was part of {target.answer.spelling}, and now means all of it"
+        "{reference_text(reference)} was part of {target.answer.spelling}, and now means all of it"
       )
     }
   }
@@ -67,7 +68,7 @@ fn widened_references(references: [Reference], clues: [Clue], numbers: OldNumber
 fn broken_references(references: [Reference]) -> List<Text> {
   references
     .filter(reference => reference is :by_answer(_))
-    .map(reference => "refers to {reference.text()}, which isn't an answer in the grid")
+    .map(reference => "refers to {reference_text(reference)}, which isn't an answer in the grid")
 }
 
 fn count_corrected(before: [Reference], after: [Reference]) -> Int {

@@ -1,5 +1,5 @@
 // Writes a renumbered clue file, and the lists that its printed copies share with it.
-import ./clue { Edition, pieces_text, written_line, written_pieces }
+import ./editions { Edition, clue_line, pieces_text, written_line, written_pieces }
 import ./grid { Direction, Grid, written_name }
 import ./layout { Layout }
 import ./puzzle { Puzzle, Section }
@@ -49,7 +49,7 @@ fn entry_line(grid: Grid, layout: Layout, entry: Size, edition: Edition) -> Text
 
   owner = layout.seating.owners[entry] else panic("every entry has a clue or a blank")
   first = layout.seating.runs[owner][0]
-  if first == entry { return layout.clues[owner].text(edition) }
+  if first == entry { return clue_line(layout.clues[owner], edition) }
   "{grid.entries[entry].number}. See {grid.name(first).text()}"
 }
 
@@ -80,12 +80,12 @@ fn shelf_lines(layout: Layout) -> List<Text> {
 
   claim result == written_shelf(layout)
   claim every at, clue in layout.clues {
-    if clue.is_written() and not layout.seating.is_seated(at) { result.has(clue.text()) }
+    if clue.is_written() and not layout.seating.is_seated(at) { result.has(clue_line(clue, :file)) }
   }
 
   var lines = List<Text>()
   for at, clue in layout.clues {
-    if clue.is_written() and not layout.seating.is_seated(at) { lines.push(clue.text()) }
+    if clue.is_written() and not layout.seating.is_seated(at) { lines.push(clue_line(clue, :file)) }
   }
 
   lines
@@ -111,7 +111,7 @@ fn file_lines(puzzle: Puzzle, layout: Layout) -> List<Text> {
 
   // Every clue with wording or a note has a line, in a list or on the shelf.
   claim every clue in layout.clues {
-    if clue.wording.size > 0 or clue.note is not none { result.has(clue.text()) }
+    if clue.wording.size > 0 or clue.note is not none { result.has(clue_line(clue, :file)) }
   }
 
   var lines = List<Text>()
@@ -122,7 +122,7 @@ fn file_lines(puzzle: Puzzle, layout: Layout) -> List<Text> {
   // A clue that's in the grid is on its first entry's line.
   prove every at, clue in layout.clues {
     if layout.seating.is_seated(at) {
-      entry_line(puzzle.grid, layout, layout.seating.runs[at][0], :file) == clue.text()
+      entry_line(puzzle.grid, layout, layout.seating.runs[at][0], :file) == clue_line(clue, :file)
     }
   }
 
