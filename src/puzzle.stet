@@ -1,12 +1,13 @@
 // Reads a clue file: any text, then the grid, and then the lists of clues.
 import unicode
 import ./answer
-import ./clue { Clue, Line, Piece, Pointer, parse_note }
+import ./braces { parse_free_text }
+import ./clue { Clue, Line, Piece, Pointer }
 import ./grid { Direction, Grid, Square }
 import ./mistake { Mistake, Problem }
 import ./pointers { complete_labels }
 
-// The lines above "Grid:", each read as a note. Their words keep every byte but the final LF.
+// The lines above "Grid:", each read as free text. Their words keep every byte but the final LF.
 pub type Preamble = List<List<Piece>>
 
 pub data Puzzle {
@@ -64,7 +65,7 @@ fn parse_row(line: Str, rows_above: [List<Square>]) -> List<Square> {
 fn parse_preamble(lines: [Str]) -> Preamble {
   var preamble = Preamble()
   for index, line in lines {
-    preamble.push(parse_note(line) catch problem { fail Mistake { line: index + 1, problem } })
+    preamble.push(parse_free_text(line) catch problem { fail Mistake { line: index + 1, problem } })
   }
 
   preamble
