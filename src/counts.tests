@@ -1,5 +1,5 @@
 import ./answer { Answer }
-import ./clue { tidied }
+import ./line { tidied }
 
 test "a wrong or missing count is corrected" {
   count = each("", "(9)", "(4, 2-1)", "(9, 2 words)", "(1'2)")

@@ -1,4 +1,4 @@
-import ./clue { parsed }
+import ./line { parsed }
 
 fn printed(line: Str, edition: Edition) -> Text { clue_line(parsed(line, :down), edition) }
 

@@ -10,8 +10,8 @@ pub type Problem =
   | no_label
   | no_answer
   | bad_answer(Text)
-  | split_wording
-  | note_in_wording
+  | answer_inside_note
+  | wording_after_count
   | unmatched_brace
   | bad_reference(Text)
   | unknown_reference(List<Name>)
@@ -31,10 +31,10 @@ pub fn Problem.message(self) -> Text {
     :no_label => "a clue starts with its number and a full stop, as in \"5.\", or with \"?.\""
     :no_answer => "a clue ends with its answer, as in \"= RED SETTER\""
     :bad_answer(text) => "\"{text}\" isn't an answer that could go in a grid"
-    :split_wording => {
+    :answer_inside_note => {
       "wording can't have \"//\" after \"=\", so reword it, or if that's a note, put a count before the answer"
     }
-    :note_in_wording => {
+    :wording_after_count => {
       "wording can't have a count and then \"=\" or \"//\", so if that's a note, put it after the answer, as in \"= CAT // note\""
     }
     :unmatched_brace => "a reference needs both of its braces, as in \{5}"

@@ -1,7 +1,9 @@
 // A line such as "12. See 5" says that an entry is part of another line's answer. That line's label
 // may say less, as "5, 12" or just "5", so it's filled in before any reference is followed.
-import ./clue { Clue, Pointer }
+import ./clue { Clue }
 import ./grid { Name }
+
+pub data Pointer { from: Name, to: Name }
 
 spec fn differ_only_in_labels(before: [Clue], after: [Clue]) -> Bool {
   after.size == before.size

@@ -2,10 +2,11 @@
 import unicode
 import ./answer
 import ./braces { parse_free_text }
-import ./clue { Clue, Line, Piece, Pointer }
+import ./clue { Clue, Piece }
 import ./grid { Direction, Grid, Square }
+import ./line { Line }
 import ./mistake { Mistake, Problem }
-import ./pointers { complete_labels }
+import ./pointers { Pointer, complete_labels }
 
 // The lines above "Grid:", each read as free text. Their words keep every byte but the final LF.
 pub type Preamble = List<List<Piece>>

@@ -96,7 +96,7 @@ test "wording is written just as it was read" (fragments: List<Fragment>) {
   wording = text_of(fragments)
   line = "1. {wording.trim()} (3) = CAT"
   if has_count_and_equals(wording) {
-    expect parsed(line) fails :note_in_wording
+    expect parsed(line) fails :wording_after_count
   } else if not wording.is_blank() {
     expect tidied(line) == line
   }
@@ -157,7 +157,7 @@ test "wording is refused just when it has a count and then an equals sign or two
   line = "1. {wording} (3) = CAT{each("", " // a (3) = b")}"
   after_counts = shape.split('C').map(rest => rest.trim_start())
   if after_counts[1..].any(rest => rest.starts_with("=") or rest.starts_with("//")) {
-    expect parsed(line) fails :note_in_wording
+    expect parsed(line) fails :wording_after_count
   } else {
     expect pieces_text(parsed(line).wording, :file) == unicode.trim(wording)
   }
