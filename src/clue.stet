@@ -6,7 +6,7 @@ import ./grid { Direction, Name }
 // as in {s}CAT, so words there only name an answer that's listed with the very same spelling.
 pub type Reference = by_number(List<Name>) | by_answer(Answer) | by_spelling(Answer)
 
-// In a note or above the grid, a pair of braces may hold something that can't be a reference, such
+// In a note or the preamble, a pair of braces may hold something that can't be a reference, such
 // as {1 and 2}. That's an aside, and its text includes the braces.
 pub type Piece = words(Text) | reference(Reference) | aside(Text)
 

@@ -3,7 +3,8 @@ import ./clue { Clue, Piece }
 import ./grid { Grid, Name }
 import ./mistake { Mistake }
 import ./placing { spells_answers }
-import ./puzzle { Preamble, Puzzle }
+import ./preamble { Preamble }
+import ./puzzle { Puzzle }
 import ./references { NewNumbers, OldNumbers, is_unclear, keeps_answer, points_to }
 import ./seating { Run, Seating }
 

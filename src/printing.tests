@@ -7,8 +7,8 @@ fn copy_of(contents: Str, edition: Edition) -> Text {
   copy_text(puzzle, renumber(puzzle), edition)
 }
 
-// Returns what's printed above the grid.
-fn title_of(preamble: Str, edition: Edition) -> Text {
+// Returns what a copy has above its grid.
+fn preamble_of(preamble: Str, edition: Edition) -> Text {
   copy_of("{preamble}Grid:\n#\n", edition).cut_text("+---+").0
 }
 
@@ -29,20 +29,20 @@ test "the lists have the file's order, labels and pointers" {
 
 test "notes above the grid go before blank lines are dropped, and only from the puzzle" {
   preamble = " \n// a\n\t\n Prize \{1st} \n\t\u{a0}// b\n \nhttp://c // d\n\n//\n\n"
-  expect title_of(preamble, :puzzle) == "DRAFT\n\n Prize [?] \n \nhttp://c // d\n\n"
-  expect title_of(preamble, :solution) == "DRAFT\n\n" + preamble.trim_prefix(" \n")
-  expect title_of(each("", "\n \n", "\n// a\n\n"), :puzzle) == ""
+  expect preamble_of(preamble, :puzzle) == "DRAFT\n\n Prize [?] \n \nhttp://c // d\n\n"
+  expect preamble_of(preamble, :solution) == "DRAFT\n\n" + preamble.trim_prefix(" \n")
+  expect preamble_of(each("", "\n \n", "\n// a\n\n"), :puzzle) == ""
 }
 
 test "byte-order marks and CRs aren't printed, and don't disguise a note" {
   (mark, end) = (each("", "\u{feff}", "\u{feff}\u{feff}"), each("\n", "\r\n", "\r\r\n"))
   preamble = ["", "// a", "Prize", "// b"].map(line => "{mark}{line}{end}").join("")
-  expect title_of(preamble, :puzzle) == "Prize\n\n"
-  expect title_of(preamble, :solution) == "// a\nPrize\n// b\n\n"
+  expect preamble_of(preamble, :puzzle) == "Prize\n\n"
+  expect preamble_of(preamble, :solution) == "// a\nPrize\n// b\n\n"
 }
 
-test "the title ends at the first grid heading, however that's written" {
-  expect title_of("Grid: hard\n GRID: \n", :puzzle) == "Grid: hard\n\n"
+test "the preamble ends at the first grid heading, however that's written" {
+  expect preamble_of("Grid: hard\n GRID: \n", :puzzle) == "Grid: hard\n\n"
 }
 
 test "a listed blank, or a spelled-out reference in listed wording, is unfinished" {
@@ -75,8 +75,8 @@ test "an unfinished copy starts with a part that says so" {
 }
 
 test "above the grid, the puzzle hides an answer that's spelled out, before and after an update" {
-  top = "\{1}, \{2}, \{DOG}, \{dog}, \{COW}, \{s}CAT, \{\{CAT}}\n"
-  puzzle = Puzzle.parse("{top}Grid:\nCAT\nAcross:\n1. Pet = CAT\n2. Hound = DOG")
+  preamble = "\{1}, \{2}, \{DOG}, \{dog}, \{COW}, \{s}CAT, \{\{CAT}}\n"
+  puzzle = Puzzle.parse("{preamble}Grid:\nCAT\nAcross:\n1. Pet = CAT\n2. Hound = DOG")
   updated = Puzzle.parse(writing.file_text(puzzle, renumber(puzzle)))
   for version in [puzzle, updated] {
     expect copy_text(version, renumber(version), :puzzle)
@@ -132,10 +132,10 @@ test "just the braces that the solver would see, and that aren't numbers, are hi
 
   for_solver = if line.trim().starts_with("//") { "" } else { copied_by_hand(line, :puzzle) + "\n" }
   hidden = for_solver.count("[?]")
-  top = if hidden > 0 { "DRAFT\n\nPrize\n" } else { "Prize\n" }
-  expect copy_text(puzzle, layout, :puzzle).starts_with("{top}{for_solver}\n+")
+  start = if hidden > 0 { "DRAFT\n\nPrize\n" } else { "Prize\n" }
+  expect copy_text(puzzle, layout, :puzzle).starts_with("{start}{for_solver}\n+")
   expect copy_text(puzzle, layout, :solution)
-    .starts_with("{top}{copied_by_hand(line, :solution)}\n\n+")
+    .starts_with("{start}{copied_by_hand(line, :solution)}\n\n+")
 
   remarks = report.describe(puzzle, layout).lines()
   expect remarks.count(

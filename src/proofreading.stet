@@ -3,7 +3,7 @@ import unicode
 import ./answer { is_letter }
 import ./clue { Clue, Piece }
 import ./editions { pieces_text, reference_text }
-import ./printing { is_for_solver }
+import ./preamble { is_for_solver }
 
 fn left_in_braces(line: [Piece]) -> List<Text> {
   line
@@ -51,7 +51,7 @@ fn stray_counts(wording: [Piece]) -> List<Text> {
   remarks
 }
 
-// Returns the remarks on a line above the grid.
+// Returns the remarks on a line of the preamble.
 pub fn line_remarks(line: [Piece]) -> List<Text> {
   if not is_for_solver(line) { return stray_directions(line) }
   left_in_braces(line) + stray_note(line) + stray_directions(line)

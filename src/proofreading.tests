@@ -2,17 +2,18 @@ import ./layout { renumber }
 import ./puzzle { Puzzle }
 import ./report
 import ./writing
+import ./printing
 
 // Where she might write something. CAT moves from 2 across to 1 down, and HEN leaves the grid.
-table Place    | above: Str | in_lists: Str               | name: Str {
-  title        | "Pets @"   | "1. a = DOG"                | "line 1"
-  title_note   | " // @"    | "1. a = DOG"                | "line 1"
-  wording      | ""         | "1. a @ (3) = DOG"          | "2 across (DOG)"
-  note         | ""         | "1. a (3) = DOG // @"       | "2 across (DOG)"
-  blanks_note  | ""         | "1. (3) = DOG // @"         | "2 across (DOG)"
-  coming_back  | ""         | "Shelf:\n?. a @ (3) = DOG"  | "2 across (DOG)"
-  leaving      | ""         | "1. a @ (3) = COW"          | "COW"
-  shelved_note | ""         | "Shelf:\n?. (3) = COW // @" | "COW"
+table Place     | above: Str | in_lists: Str               | name: Str {
+  preamble      | "Pets @"   | "1. a = DOG"                | "line 1"
+  preamble_note | " // @"    | "1. a = DOG"                | "line 1"
+  wording       | ""         | "1. a @ (3) = DOG"          | "2 across (DOG)"
+  note          | ""         | "1. a (3) = DOG // @"       | "2 across (DOG)"
+  blanks_note   | ""         | "1. (3) = DOG // @"         | "2 across (DOG)"
+  coming_back   | ""         | "Shelf:\n?. a @ (3) = DOG"  | "2 across (DOG)"
+  leaving       | ""         | "1. a @ (3) = COW"          | "COW"
+  shelved_note  | ""         | "Shelf:\n?. (3) = COW // @" | "COW"
 }
 
 fn Place.is_shelved(self) -> Bool { self is :leaving | :shelved_note }

@@ -1,15 +1,12 @@
-// Reads a clue file: any text, then the grid, and then the lists of clues.
+// Reads a clue file: the preamble, then the grid, and then the lists of clues.
 import unicode
 import ./answer
-import ./braces { parse_free_text }
-import ./clue { Clue, Piece }
+import ./clue { Clue }
 import ./grid { Direction, Grid, Square }
 import ./line { Line }
 import ./mistake { Mistake, Problem }
 import ./pointers { Pointer, complete_labels }
-
-// The lines above "Grid:", each read as free text. Their words keep every byte but the final LF.
-pub type Preamble = List<List<Piece>>
+import ./preamble { Preamble, parse_preamble }
 
 pub data Puzzle {
   preamble: Preamble,
@@ -63,29 +60,20 @@ fn parse_row(line: Str, rows_above: [List<Square>]) -> List<Square> {
   row
 }
 
-fn parse_preamble(lines: [Str]) -> Preamble {
-  var preamble = Preamble()
-  for index, line in lines {
-    preamble.push(parse_free_text(line) catch problem { fail Mistake { line: index + 1, problem } })
-  }
-
-  preamble
-}
-
 pub fn Puzzle.parse(text: Str) -> Puzzle {
   lines = text.lines()
-  var section: Section? = none, rows = List<List<Square>>(), preamble_size = 0, top_size = 0
+  var section: Section? = none, rows = List<List<Square>>(), grid_start = 0, grid_end = 0
   var clues = List<Clue>(), pointers = List<Pointer>()
   for index, line in lines {
     if unicode.trim(line).is_empty() { continue }
     {
       if section_opened_by(line) is some(opened) {
         if (opened == :grid) != rows.is_empty() { fail Problem.no_grid }
-        if section is none { preamble_size = index }
+        if section is none { grid_start = index }
         section = opened
       } else if section == :grid {
         rows.push(parse_row(line, rows))
-        top_size = index + 1
+        grid_end = index + 1
       } else if section is some(list) {
         match Line.parse(line, index + 1, direction_of(list)) {
           :clue(clue) => clues.push(clue)
@@ -104,10 +92,11 @@ pub fn Puzzle.parse(text: Str) -> Puzzle {
 
   line_ending = if text.cut('\n').0.ends_with("\r") { "\r\n" } else { "\n" }
 
-  // The top is cut from the text, since `lines` drops each CR and a byte-order mark.
+  // The preamble and the grid are cut from the text, since `lines` drops each CR and a byte-order
+  // mark.
   raw_lines = text.split('\n').list()
-  preamble = parse_preamble(raw_lines[..preamble_size])
-  grid_text = raw_lines[preamble_size..top_size].join("\n")
-    + if top_size < raw_lines.size { "\n" } else { line_ending }
+  preamble = parse_preamble(raw_lines[..grid_start])
+  grid_text = raw_lines[grid_start..grid_end].join("\n")
+    + if grid_end < raw_lines.size { "\n" } else { line_ending }
   Puzzle { preamble, grid_text, line_ending, grid: Grid.new(rows), clues }
 }

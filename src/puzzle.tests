@@ -1,4 +1,4 @@
-test "a file has a top, a grid and lists" {
+test "a file has a preamble, a grid and lists" {
   puzzle = Puzzle.parse("""
     Prize 12, by Ada
 

@@ -35,22 +35,22 @@ fn distinct_squares(blacks: [u8]) -> Text {
     .join("")
 }
 
-fn top_for(squares: Str) -> Text {
+fn grid_text_for(squares: Str) -> Text {
   rows = List.filled_by(height, row => squares[row * width..(row + 1) * width])
   "Grid:\n{rows.join("\n")}\n"
 }
 
 fn report_on(squares: Str, lists: Str) -> Text {
-  puzzle = Puzzle.parse(top_for(squares) + lists)
+  puzzle = Puzzle.parse(grid_text_for(squares) + lists)
   report.describe(puzzle, layout.renumber(puzzle))
 }
 
 // Returns the new lists.
 fn run_on(squares: Str, lists: Str) -> Text {
-  top = top_for(squares)
-  puzzle = Puzzle.parse(top + lists)
+  grid_text = grid_text_for(squares)
+  puzzle = Puzzle.parse(grid_text + lists)
   text = writing.file_text(puzzle, layout.renumber(puzzle))
-  text.strip_prefix(top) else panic("the grid has changed")
+  text.strip_prefix(grid_text) else panic("the grid has changed")
 }
 
 // Every light has one line, in order, and belongs to one clue or blank, whose answer it spells.
@@ -179,9 +179,9 @@ test "references above the grid keep their answers through two changes of grid, 
 
   var preamble = copy written, lists = author.lists()
   for squares in grids + [squares_of(original)] {
-    puzzle = Puzzle.parse(preamble + top_for(squares) + lists)
+    puzzle = Puzzle.parse(preamble + grid_text_for(squares) + lists)
     text = writing.file_text(puzzle, layout.renumber(puzzle))
-    (new_preamble, some(new_lists)) = text.cut_text(top_for(squares)) else panic("no grid")
+    (new_preamble, some(new_lists)) = text.cut_text(grid_text_for(squares)) else panic("no grid")
     expect new_lists == run_on(squares, lists)
 
     lights = lights_of(squares)
@@ -287,7 +287,7 @@ test "a copy is what she'd make by hand from the updated file" (
 
   squares = squares_of(cells)
   updated = run_on(squares, author.lists())
-  puzzle = Puzzle.parse(top_for(squares) + author.lists())
+  puzzle = Puzzle.parse(grid_text_for(squares) + author.lists())
   new_layout = layout.renumber(puzzle)
   for_solver = printing.copy_text(puzzle, new_layout, :puzzle)
   expect for_solver == copyist.copy_out(squares, updated, is_solution: false)
@@ -323,7 +323,8 @@ test "whatever becomes of an answer, no puzzle spells it out, or hides it and is
   var cells = original
   for (at, cell) in changes { cells[at % 20] = cell }
 
-  before = Puzzle.parse(author.preamble(citations).0 + top_for(squares_of(cells)) + author.lists())
+  before =
+    Puzzle.parse(author.preamble(citations).0 + grid_text_for(squares_of(cells)) + author.lists())
   updated = writing.file_text(before, layout.renumber(before))
 
   // She fills in the blanks, so that they aren't what makes it a draft.

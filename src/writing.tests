@@ -31,7 +31,7 @@ test "a displaced blank is only kept if it has a note" {
     == "1. (3) = DOG; Shelf:; ?. (3) = COW // bully?"
 }
 
-test "the top of the file and its line endings are kept" {
+test "the preamble, the grid and the line endings are kept" {
   puzzle = Puzzle.parse("\u{feff}Prize 12  \r\n\r\ngrid:\r\n c a t\r\n\r\n\r\n")
   expect file_text(puzzle, renumber(puzzle))
     == "\u{feff}Prize 12  \r\n\r\ngrid:\r\n c a t\r\n\r\nAcross:\r\n1. (3) = cat\r\n"
