@@ -5,7 +5,7 @@ import ./mistake { Mistake }
 import ./placing { spells_answers }
 import ./preamble { Preamble }
 import ./puzzle { Puzzle }
-import ./references { NewNumbers, OldNumbers, is_unclear, keeps_answer, points_to }
+import ./references { Renumbering, is_unclear, keeps_positions, points_to, reference_keeps_answer }
 import ./seating { Run, Seating }
 
 pub data Layout {
@@ -32,7 +32,7 @@ spec fn is_same_clue(before: Clue, after: Clue) -> Bool {
 }
 
 // Each reference is in its old place, and still points to the answer that it meant.
-spec fn keeps_answers(
+spec fn pieces_keep_answers(
   before: [Piece],
   after: [Piece],
   old_clues: [Clue],
@@ -40,14 +40,19 @@ spec fn keeps_answers(
 ) -> Bool {
   after.size == before.size and every at, piece in before {
     if piece is :reference(was) {
-      after[at] is :reference(now) and keeps_answer(was, now, old_clues, new_clues)
+      after[at] is :reference(now) and reference_keeps_answer(was, now, old_clues, new_clues)
     }
   }
 }
 
-spec fn keeps_references(before: Clue, after: Clue, old_clues: [Clue], new_clues: [Clue]) -> Bool {
-  keeps_answers(before.wording, after.wording, old_clues, new_clues)
-    and keeps_answers(before.note_pieces(), after.note_pieces(), old_clues, new_clues)
+spec fn clue_keeps_answers(
+  before: Clue,
+  after: Clue,
+  old_clues: [Clue],
+  new_clues: [Clue],
+) -> Bool {
+  pieces_keep_answers(before.wording, after.wording, old_clues, new_clues)
+    and pieces_keep_answers(before.note_pieces(), after.note_pieces(), old_clues, new_clues)
 }
 
 // Each line has the same words, and references to the same answers.
@@ -58,7 +63,7 @@ spec fn keeps_preamble(
   new_clues: [Clue],
 ) -> Bool {
   after.size == before.size and every at, pieces in before {
-    is_same_text(pieces, after[at]) and keeps_answers(pieces, after[at], old_clues, new_clues)
+    is_same_text(pieces, after[at]) and pieces_keep_answers(pieces, after[at], old_clues, new_clues)
   }
 }
 
@@ -107,53 +112,53 @@ fn relabeled(clue: Clue, grid: Grid, run: Run) -> Clue {
   }
 }
 
-fn followed(pieces: [Piece], before: OldNumbers, after: NewNumbers) -> List<Piece> {
-  proved require before.clues.size <= after.clues.size
-    and every at, old_clue in before.clues { after.clues[at].answer == old_clue.answer }
-
+fn follow_in_pieces(pieces: [Piece], numbers: Renumbering) -> List<Piece> {
   claim if succeeds { is_same_text(pieces, result) }
-  claim if succeeds { keeps_answers(pieces, result, before.clues, after.clues) }
-  claim fails == has_unclear_piece(pieces, before.clues)
+  claim if succeeds {
+    pieces_keep_answers(pieces, result, numbers.before.clues, numbers.after.clues)
+  }
+
+  claim fails == has_unclear_piece(pieces, numbers.before.clues)
 
   var new_pieces = List<Piece>()
   for piece in pieces {
     new_pieces.push(match piece {
       :words(_) | :aside(_) => piece
-      :reference(reference) => :reference(references.follow(reference, before, after))
+      :reference(reference) => :reference(numbers.follow(reference))
     })
   }
 
   new_pieces
 }
 
-fn repointed(clue: Clue, before: OldNumbers, after: NewNumbers) -> Clue {
-  proved require before.clues.size <= after.clues.size
-    and every at, old_clue in before.clues { after.clues[at].answer == old_clue.answer }
-
+fn follow_in_clue(clue: Clue, numbers: Renumbering) -> Clue {
   claim if succeeds { is_same_clue(clue, result) }
   claim if succeeds { result.label == clue.label and result.list == clue.list }
-  claim if succeeds { keeps_references(clue, result, before.clues, after.clues) }
-  claim fails == has_unclear_reference(clue, before.clues)
+  claim if succeeds {
+    clue_keeps_answers(clue, result, numbers.before.clues, numbers.after.clues)
+  }
+
+  claim fails == has_unclear_reference(clue, numbers.before.clues)
 
   {
-    wording = followed(clue.wording, before, after)
-    note = if clue.note is some(pieces) { followed(pieces, before, after) } else { none }
+    wording = follow_in_pieces(clue.wording, numbers)
+    note = if clue.note is some(pieces) { follow_in_pieces(pieces, numbers) } else { none }
     Clue { ..clue, wording, note }
   } catch problem {
     fail Mistake { line: clue.line, problem }
   }
 }
 
-fn repointed_preamble(preamble: Preamble, before: OldNumbers, after: NewNumbers) -> Preamble {
-  proved require before.clues.size <= after.clues.size
-    and every at, old_clue in before.clues { after.clues[at].answer == old_clue.answer }
+fn follow_in_preamble(preamble: Preamble, numbers: Renumbering) -> Preamble {
+  claim if succeeds {
+    keeps_preamble(preamble, result, numbers.before.clues, numbers.after.clues)
+  }
 
-  claim if succeeds { keeps_preamble(preamble, result, before.clues, after.clues) }
-  claim fails == has_unclear_line(preamble, before.clues)
+  claim fails == has_unclear_line(preamble, numbers.before.clues)
 
   var lines = Preamble()
   for index, pieces in preamble {
-    lines.push(followed(pieces, before, after) catch problem {
+    lines.push(follow_in_pieces(pieces, numbers) catch problem {
       fail Mistake { line: index + 1, problem }
     })
   }
@@ -161,18 +166,23 @@ fn repointed_preamble(preamble: Preamble, before: OldNumbers, after: NewNumbers)
   lines
 }
 
-// `clues` are the old clues with their new labels, and then the new blanks.
-fn all_repointed(preamble: Preamble, old_clues: [Clue], clues: [Clue]) -> (Preamble, List<Clue>) {
-  proved require old_clues.size <= clues.size
-    and every at, clue in old_clues { clues[at].answer == clue.answer }
+// The preamble and the clues, once all their references have been followed.
+data Followed { preamble: Preamble, clues: List<Clue> }
 
-  claim if succeeds { keeps_preamble(preamble, result.0, old_clues, result.1) }
+// `clues` are the old clues with their new labels, and then the new blanks.
+fn follow_all(preamble: Preamble, old_clues: [Clue], clues: [Clue]) -> Followed {
+  proved require keeps_positions(old_clues, clues)
+
   claim if succeeds {
-    result.1.size == clues.size and every at, clue in clues {
-      is_same_clue(clue, result.1[at])
-        and result.1[at].label == clue.label
-        and result.1[at].list == clue.list
-        and keeps_references(clue, result.1[at], old_clues, result.1)
+    keeps_preamble(preamble, result.preamble, old_clues, result.clues)
+  }
+
+  claim if succeeds {
+    result.clues.size == clues.size and every at, clue in clues {
+      is_same_clue(clue, result.clues[at])
+        and result.clues[at].label == clue.label
+        and result.clues[at].list == clue.list
+        and clue_keeps_answers(clue, result.clues[at], old_clues, result.clues)
     }
   }
 
@@ -180,15 +190,19 @@ fn all_repointed(preamble: Preamble, old_clues: [Clue], clues: [Clue]) -> (Pream
     == (has_unclear_line(preamble, old_clues)
       or any clue in clues { has_unclear_reference(clue, old_clues) })
 
-  before = OldNumbers.new(old_clues)
-  after = NewNumbers.new(clues)
-  new_preamble = repointed_preamble(preamble, before, after)
-  new_clues = clues.map(clue => repointed(clue, before, after))
-  prove every at, clue in clues { keeps_references(clue, new_clues[at], old_clues, new_clues) } by {
+  numbers = Renumbering.new(old_clues, clues)
+  new_preamble = follow_in_preamble(preamble, numbers)
+  new_clues = clues.map(clue => follow_in_clue(clue, numbers))
+
+  // The references were looked up among `clues`, but the claim is about the clues that are
+  // returned.
+  prove every at, clue in clues {
+    clue_keeps_answers(clue, new_clues[at], old_clues, new_clues)
+  } by {
     only_labels_matter(clue, new_clues[at], old_clues, clues, new_clues)
   }
 
-  (new_preamble, new_clues)
+  Followed { preamble: new_preamble, clues: new_clues }
 }
 
 // Where a reference points depends only on the clues' labels and answers.
@@ -199,13 +213,13 @@ proof fn only_labels_matter(
   these: [Clue],
   those: [Clue],
 ) {
-  require keeps_references(before, after, old_clues, these)
+  require clue_keeps_answers(before, after, old_clues, these)
   require those.size == these.size
   require every at, clue in these {
     those[at].label == clue.label and those[at].answer == clue.answer
   }
 
-  claim keeps_references(before, after, old_clues, those)
+  claim clue_keeps_answers(before, after, old_clues, those)
 }
 
 pub fn renumber(puzzle: Puzzle) -> Layout {
@@ -217,7 +231,7 @@ pub fn renumber(puzzle: Puzzle) -> Layout {
 
   claim if succeeds {
     result.clues.size >= puzzle.clues.size and every at, clue in puzzle.clues {
-      keeps_references(clue, result.clues[at], puzzle.clues, result.clues)
+      clue_keeps_answers(clue, result.clues[at], puzzle.clues, result.clues)
     }
   }
 
@@ -249,16 +263,24 @@ pub fn renumber(puzzle: Puzzle) -> Layout {
     clues[at] = relabeled(clues[at], grid, seating.runs[at])
   }
 
+  // Relabeling left each clue's text alone, so what follow_all claims of the references in `clues`
+  // holds of those in the puzzle.
   prove every at, clue in puzzle.clues {
     clues[at].wording == clue.wording and clues[at].note == clue.note
   }
 
+  // The new blanks have no references, so they can't be why follow_all fails.
   prove every at in puzzle.clues.size..clues.size {
     clues[at].wording.size == 0 and clues[at].note is none
   }
 
-  (preamble, new_clues) = all_repointed(puzzle.preamble, puzzle.clues, clues)
-  Layout { preamble, clues: new_clues, seating, abandoned: placed.abandoned }
+  followed = follow_all(puzzle.preamble, puzzle.clues, clues)
+  Layout {
+    preamble: followed.preamble,
+    clues: followed.clues,
+    seating,
+    abandoned: placed.abandoned,
+  }
 }
 
 // A solver who looks up a reference's numbers in the grid is never sent to the wrong letters, and

@@ -207,7 +207,7 @@ fn NewNumbers.of_clue(self, at: Size) -> Reference {
 }
 
 // `after` points to the answer that `before` meant among the old clues.
-pub spec fn keeps_answer(
+pub spec fn reference_keeps_answer(
   before: Reference,
   after: Reference,
   old_clues: [Clue],
@@ -223,18 +223,38 @@ pub spec fn keeps_answer(
   }
 }
 
-pub fn follow(reference: Reference, before: OldNumbers, after: NewNumbers) -> Reference {
-  // Each clue has to be at the same position in `before` and `after`.
-  proved require before.clues.size <= after.clues.size
-    and every at, clue in before.clues { after.clues[at].answer == clue.answer }
+// Each old clue is at the same position among the new ones, which may have more after them. That's
+// how a clue that's found by its old numbers leads to its new ones.
+pub spec fn keeps_positions(old_clues: [Clue], new_clues: [Clue]) -> Bool {
+  old_clues.size <= new_clues.size
+    and every at, clue in old_clues { new_clues[at].answer == clue.answer }
+}
 
-  claim if succeeds { keeps_answer(reference, result, before.clues, after.clues) }
-  claim if succeeds and reference is :by_answer(answer) { keeps_words(result, answer, after.clues) }
-  claim fails == (reference is :by_number(names) and is_unclear(names, before.clues))
+pub type Renumbering { pub readonly before: OldNumbers, pub readonly after: NewNumbers }
+  claim keeps_positions(@before.clues, @after.clues)
+
+pub fn Renumbering.new(old_clues: [Clue], new_clues: [Clue]) -> Renumbering {
+  proved require keeps_positions(old_clues, new_clues)
+
+  claim result.before.clues == old_clues and result.after.clues == new_clues
+
+  Renumbering { before: OldNumbers.new(old_clues), after: NewNumbers.new(new_clues) }
+}
+
+pub fn Renumbering.follow(self, reference: Reference) -> Reference {
+  claim if succeeds {
+    reference_keeps_answer(reference, result, @before.clues, @after.clues)
+  }
+
+  claim if succeeds and reference is :by_answer(answer) {
+    keeps_words(result, answer, @after.clues)
+  }
+
+  claim fails == (reference is :by_number(names) and is_unclear(names, @before.clues))
 
   match reference {
-    :by_number(names) => after.of_clue(before.find(names))
-    :by_answer(answer) => after.of_answer(answer)
-    :by_spelling(answer) => after.of_spelling(answer)
+    :by_number(names) => @after.of_clue(@before.find(names))
+    :by_answer(answer) => @after.of_answer(answer)
+    :by_spelling(answer) => @after.of_spelling(answer)
   }
 }
