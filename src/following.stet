@@ -153,8 +153,7 @@ pub fn follow_all(preamble: Preamble, old_clues: [Clue], clues: [Clue]) -> Follo
   new_preamble = follow_in_preamble(preamble, numbers)
   new_clues = clues.map(clue => follow_in_clue(clue, numbers))
 
-  // The references were looked up among `clues`, but the claim is about the clues that are
-  // returned.
+  // The references were looked up among `clues`, but the claim is about `new_clues`.
   prove every at, clue in clues {
     clue_keeps_answers(clue, new_clues[at], old_clues, new_clues)
   } by {

@@ -2,12 +2,9 @@
 import cli
 import io
 import ./editions { Edition }
-import ./layout
 import ./mistake { Mistake }
+import ./outcome { Outcome }
 import ./printing
-import ./puzzle { Puzzle }
-import ./report
-import ./writing
 
 // Renumbers the clues in a crossword's file to match its grid.
 data Options {
@@ -20,42 +17,25 @@ data Options {
 
 Options is cli.Cli { file as "FILE", dry_run as "-n --dry-run" }
 
-data Outcome { text: Text, report: Text }
-
 data Unfinished { report: Text }
-
-fn renumbered(contents: [u8]) -> Outcome {
-  puzzle = Puzzle.parse(decode(contents))
-  new_layout = layout.renumber(puzzle)
-  Outcome {
-    text: writing.file_text(puzzle, new_layout),
-    report: report.describe(puzzle, new_layout),
-  }
-}
-
-fn decode(contents: [u8]) -> Str {
-  if contents.utf8() is some(text) { return text }
-  good_lines = contents.split('\n').list().find_where(line => line.utf8() is none)
-  fail Mistake { line: 1 + (good_lines else panic("some line isn't UTF-8")), problem: :not_utf8 }
-}
 
 // Returns the report.
 fn update_file(path: Path) -> Text {
-  var message = ""
+  var report = ""
   io.update(path, contents => {
-    outcome = renumbered(contents else fail io.error(path, :missing))
-    message = outcome.report
-    copy outcome.text.bytes
+    outcome = Outcome(contents else fail io.error(path, :missing))
+    report = outcome.report()
+    outcome.file_text().into_bytes()
   })
 
-  message
+  report
 }
 
 // Returns the report.
 fn print_file(path: Path) -> Text {
-  outcome = renumbered(io.read(path))
-  io.write_stdout(outcome.text)
-  outcome.report
+  outcome = Outcome(io.read(path))
+  io.write_stdout(outcome.file_text())
+  outcome.report()
 }
 
 // Returns the report.
@@ -64,13 +44,12 @@ fn print_copy(path: Path, edition: Edition, allows_draft: Bool) -> Text {
 
   claim before io.write_stdout(_) { allows_draft or printing.is_unfinished returned false }
 
-  puzzle = Puzzle.parse(decode(io.read(path)))
-  new_layout = layout.renumber(puzzle)
-  remarks = report.describe(puzzle, new_layout)
-  if printing.is_unfinished(new_layout) and not allows_draft { fail Unfinished { report: remarks } }
+  outcome = Outcome(io.read(path))
+  report = outcome.report()
+  if printing.is_unfinished(outcome.layout) and not allows_draft { fail Unfinished { report } }
 
-  io.write_stdout(printing.copy_text(puzzle, new_layout, edition))
-  remarks
+  io.write_stdout(outcome.copy_text(edition))
+  report
 }
 
 // With these rules in a `where` on Options, `stet needs` can't tell that only FILE is touched.
@@ -93,7 +72,7 @@ fn run(options: Options) {
 
   options.check()
   path = options.file.path()
-  remarks = if options.puzzle or options.solution {
+  report = if options.puzzle or options.solution {
     print_copy(path, if options.puzzle { :puzzle } else { :solution }, options.draft)
   } else if options.dry_run {
     print_file(path)
@@ -101,7 +80,7 @@ fn run(options: Options) {
     update_file(path)
   }
 
-  io.print_error(remarks)
+  io.print_error(report)
 }
 
 fn main() -> u8 {

@@ -5,7 +5,7 @@ import server/scenarios {
 
 const stale = "Grid:\nCAT#DOG\n\nAcross:\n1. Hound (4) = DOG\n"
 const fresh = "Grid:\nCAT#DOG\n\nAcross:\n1. (3) = CAT\n2. Hound (3) = DOG\n"
-const remarks = """
+const stale_report = """
   2 across (DOG): count changed from (4) to (3)
   1 across (CAT): needs a clue
   1 clue renumbered, 0 references corrected
@@ -33,14 +33,14 @@ fn expect_refused(contents: Str, message: Str) {
 
 test "the file is updated in place" with scenarios {
   with_tool(() => {
-    expect run_command("in") == CommandResult { stderr: remarks }
+    expect run_command("in") == CommandResult { stderr: stale_report }
     expect read_file("in") == fresh
   })
 }
 
 test "a dry run prints the new file and leaves the old one" with scenarios {
   with_tool(() => {
-    expect run_command("-n in") == CommandResult { stdout: fresh, stderr: remarks }
+    expect run_command("-n in") == CommandResult { stdout: fresh, stderr: stale_report }
     expect read_file("in") == stale
   })
 }
@@ -151,18 +151,25 @@ test "the README's example" with scenarios {
   })
 }
 
+// The report is made too, as in a real run, to show that odd input can't make it panic.
+fn updated(contents: [u8]) -> Text {
+  outcome = Outcome(contents)
+  _ = outcome.report()
+  outcome.file_text()
+}
+
 test "a damaged file is refused, or else settles after one run" (position: u16, new_byte: u8?) {
   var input = (pets_top + each(pets_before, pets_after)).into_bytes()
   index = Int(position) % input.size
   if new_byte is some(byte) { input[index] = byte } else { input.truncate(index) }
 
-  once = renumbered(input) catch _ { return }
-  expect renumbered(once.text).text == once.text
+  once = updated(input) catch _ { return }
+  expect updated(once) == once
 }
 
 test "a stray CR doesn't change the top, or unsettle the file" {
   (top, once) = ("Prize\nGrid:\nCAT\n", "\nAcross:\n1. Pet (3) = CAT // a\n")
-  expect renumbered("{top}Across:\n1. Pet = CAT // a{each("\r", "\r\n")}").text == top + once
+  expect updated("{top}Across:\n1. Pet = CAT // a{each("\r", "\r\n")}") == top + once
 }
 
 table Ending | text: Str {
@@ -174,8 +181,8 @@ table Ending | text: Str {
 test "however its lines end, the top is kept and the file settles" (ends: [Ending; 5]) {
   top = "Prize{ends[0].text}Grid:{ends[1].text}CAT"
   lists = each("", "{ends[2].text}Across:{ends[3].text}1. Pet = CAT // a")
-  once = renumbered(top + lists + ends[4].text.trim_suffix(each("", "\n"))).text
-  expect once.starts_with(top) and renumbered(once).text == once
+  once = updated(top + lists + ends[4].text.trim_suffix(each("", "\n")))
+  expect once.starts_with(top) and updated(once) == once
 }
 
 const cat_and_dog = "Grid:\nCAT#DOG\n\nAcross:\n"
