@@ -1,8 +1,7 @@
+// Short ways to write a small puzzle, for the tests of any module.
 import ./grid { Grid, Square }
-import ./layout
+import ./outcome { Outcome }
 import ./puzzle { Puzzle }
-import ./report
-import ./writing
 
 // Builds a grid from rows with slashes between them.
 pub fn grid_of(picture: Str) -> Grid {
@@ -13,20 +12,20 @@ fn square_of(c: Char) -> Square {
   if c == '#' { none } else { "{c}" }
 }
 
-// Builds a puzzle from such a picture, and lines with "; " between them that start under Across.
-pub fn puzzle_of(picture: Str, lines: Str) -> Puzzle {
-  Puzzle.parse("Grid:\n{picture.replace("/", "\n")}\nAcross:\n{lines.replace("; ", "\n")}")
+// Writes a file from such a picture, and lines with "; " between them that start under Across.
+fn file_of(picture: Str, lines: Str) -> Text {
+  "Grid:\n{picture.replace("/", "\n")}\nAcross:\n{lines.replace("; ", "\n")}"
 }
 
-// Returns the lists that are written for that puzzle, in the same form.
+pub fn puzzle_of(picture: Str, lines: Str) -> Puzzle { Puzzle.parse(file_of(picture, lines)) }
+
+pub fn outcome_of(picture: Str, lines: Str) -> Outcome { Outcome(file_of(picture, lines)) }
+
+// Returns the lists that are written for that file, in the same form.
 pub fn renumbered(picture: Str, lines: Str) -> Text {
-  puzzle = puzzle_of(picture, lines)
-  written = writing.file_text(puzzle, layout.renumber(puzzle))[puzzle.grid_text.size..].lines()
+  outcome = outcome_of(picture, lines)
+  written = outcome.file_text()[outcome.puzzle.grid_text.size..].lines()
   written.filter(line => not line.is_empty()).join("; ").trim_prefix("Across:; ")
 }
 
-// Returns the report on that puzzle.
-pub fn reported(picture: Str, lines: Str) -> Text {
-  puzzle = puzzle_of(picture, lines)
-  report.describe(puzzle, layout.renumber(puzzle))
-}
+pub fn reported(picture: Str, lines: Str) -> Text { outcome_of(picture, lines).report() }

@@ -1,11 +1,7 @@
-import ./helpers { puzzle_of }
-import ./layout { renumber }
-import ./report
+import ./helpers { outcome_of }
+import ./outcome { Outcome }
 
-fn copy_of(contents: Str, edition: Edition) -> Text {
-  puzzle = Puzzle.parse(contents)
-  copy_text(puzzle, renumber(puzzle), edition)
-}
+fn copy_of(contents: Str, edition: Edition) -> Text { Outcome(contents).copy_text(edition) }
 
 // Returns what a copy has above its grid.
 fn preamble_of(preamble: Str, edition: Edition) -> Text {
@@ -54,7 +50,7 @@ test "a listed blank, or a spelled-out reference in listed wording, is unfinishe
     "1. Not \{2} = CAT; 2. Hound = DOG",
     "Shelf:; ?. Not \{DOG} = CAT",
   )
-  expect is_unfinished(renumber(puzzle_of(each("CAT", "C/A/T"), lines)))
+  expect is_unfinished(outcome_of(each("CAT", "C/A/T"), lines).layout)
 }
 
 test "notes, the shelf and what renumbering settles don't make a puzzle unfinished" {
@@ -66,7 +62,7 @@ test "notes, the shelf and what renumbering settles don't make a puzzle unfinish
     "1. = CAT; Shelf:; ?. Pet = CAT",
     "1. [no clue] [?] = CAT",
   )
-  expect not is_unfinished(renumber(puzzle_of("CAT", lines)))
+  expect not is_unfinished(outcome_of("CAT", lines).layout)
 }
 
 test "an unfinished copy starts with a part that says so" {
@@ -76,12 +72,11 @@ test "an unfinished copy starts with a part that says so" {
 
 test "above the grid, the puzzle hides an answer that's spelled out, before and after an update" {
   preamble = "\{1}, \{2}, \{DOG}, \{dog}, \{COW}, \{s}CAT, \{\{CAT}}\n"
-  puzzle = Puzzle.parse("{preamble}Grid:\nCAT\nAcross:\n1. Pet = CAT\n2. Hound = DOG")
-  updated = Puzzle.parse(writing.file_text(puzzle, renumber(puzzle)))
-  for version in [puzzle, updated] {
-    expect copy_text(version, renumber(version), :puzzle)
+  first = Outcome("{preamble}Grid:\nCAT\nAcross:\n1. Pet = CAT\n2. Hound = DOG")
+  for outcome in [first, Outcome(first.file_text())] {
+    expect outcome.copy_text(:puzzle)
       .starts_with("DRAFT\n\n1, [?], [?], [?], [?], [?]CAT, \{1}\n\n+")
-    expect copy_text(version, renumber(version), :solution)
+    expect outcome.copy_text(:solution)
       .starts_with("DRAFT\n\n1, \{DOG}, \{DOG}, \{dog}, \{COW}, \{s}CAT, \{1}\n\n+")
   }
 }
@@ -124,20 +119,17 @@ test "just the braces that the solver would see, and that aren't numbers, are hi
 ) {
   set_time_limit(120s)
   written = scraps.map(scrap => scrap.text).join("") + "."
-  puzzle =
-    Puzzle.parse("Prize\n{written}\nGrid:\nCAT\nAcross:\n1. Pet = CAT\nShelf:\n?. Hound = DOG")
-  layout = renumber(puzzle)
+  outcome = Outcome("Prize\n{written}\nGrid:\nCAT\nAcross:\n1. Pet = CAT\nShelf:\n?. Hound = DOG")
   line = written.replace(`{CAT}`, `{1}`)
-  expect writing.file_text(puzzle, layout).starts_with("Prize\n{line}\nGrid:")
+  expect outcome.file_text().starts_with("Prize\n{line}\nGrid:")
 
   for_solver = if line.trim().starts_with("//") { "" } else { copied_by_hand(line, :puzzle) + "\n" }
   hidden = for_solver.count("[?]")
   start = if hidden > 0 { "DRAFT\n\nPrize\n" } else { "Prize\n" }
-  expect copy_text(puzzle, layout, :puzzle).starts_with("{start}{for_solver}\n+")
-  expect copy_text(puzzle, layout, :solution)
-    .starts_with("{start}{copied_by_hand(line, :solution)}\n\n+")
+  expect outcome.copy_text(:puzzle).starts_with("{start}{for_solver}\n+")
+  expect outcome.copy_text(:solution).starts_with("{start}{copied_by_hand(line, :solution)}\n\n+")
 
-  remarks = report.describe(puzzle, layout).lines()
+  remarks = outcome.report().lines()
   expect remarks.count(
     remark => remark.starts_with("line 2: ") and remark.contains("left in braces")
   ) == hidden

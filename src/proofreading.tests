@@ -1,8 +1,4 @@
-import ./layout { renumber }
-import ./puzzle { Puzzle }
-import ./report
-import ./writing
-import ./printing
+import ./outcome { Outcome }
 
 // Where she might write something. CAT moves from 2 across to 1 down, and HEN leaves the grid.
 table Place     | above: Str | in_lists: Str               | name: Str {
@@ -18,25 +14,24 @@ table Place     | above: Str | in_lists: Str               | name: Str {
 
 fn Place.is_shelved(self) -> Bool { self is :leaving | :shelved_note }
 
-fn puzzle_with(text: Str, place: Place) -> Puzzle {
+fn outcome_with(text: Str, place: Place) -> Outcome {
   lists = "Across:\n2. Pet = CAT\n3. Layer = HEN\n{place.in_lists}"
-  Puzzle.parse("{place.above}\nGrid:\nC#DOG\nA####\nT####\n{lists}".replace("@", text))
+  Outcome("{place.above}\nGrid:\nC#DOG\nA####\nT####\n{lists}".replace("@", text))
 }
 
 // Returns how many remarks have this phrase. Each has to name the place, and a run on the updated
 // file has to make the same ones.
 fn count_remarks(phrase: Str, text: Str, place: Place) -> Int {
-  puzzle = puzzle_with(text, place)
-  updated = Puzzle.parse(writing.file_text(puzzle, renumber(puzzle)))
-  remarks = remarks_with(phrase, puzzle)
+  outcome = outcome_with(text, place)
+  updated = Outcome(outcome.file_text())
+  remarks = remarks_with(phrase, outcome)
   expect remarks.all(remark => remark.starts_with("{place.name}: "))
   expect remarks_with(phrase, updated) == remarks
   remarks.size
 }
 
-fn remarks_with(phrase: Str, puzzle: Puzzle) -> List<Text> {
-  remarks = report.describe(puzzle, renumber(puzzle))
-  remarks.lines().filter(remark => remark.contains(phrase)).map(remark => copy remark)
+fn remarks_with(phrase: Str, outcome: Outcome) -> List<Text> {
+  outcome.report().lines().filter(remark => remark.contains(phrase)).map(remark => copy remark)
 }
 
 table Stroke | text: Str {
@@ -57,8 +52,7 @@ test "slashes are pointed out just when the puzzle prints them" (strokes: List<S
   // Wording is refused if it has braces that aren't a reference.
   text =
     strokes.filter(stroke => stroke != :aside or not is_wording).map(stroke => stroke.text).join("")
-  puzzle = puzzle_with(text, place)
-  is_printed = printing.copy_text(puzzle, renumber(puzzle), :puzzle).contains("//")
+  is_printed = outcome_with(text, place).copy_text(:puzzle).contains("//")
   expect count_remarks("looks like a note", text, place) == if is_printed { 1 } else { 0 }
 }
 
@@ -146,6 +140,6 @@ test "each bracket in listed wording that begins with a short number is pointed 
 }
 
 test "a count that's corrected isn't also pointed out" {
-  puzzle = Puzzle.parse("Grid:\nCAT\nAcross:\n1. Pet {each("(3)", "(4)", "(9, two words)")} = CAT")
-  expect remarks_with("looks like a count", puzzle).is_empty()
+  outcome = Outcome("Grid:\nCAT\nAcross:\n1. Pet {each("(3)", "(4)", "(9, two words)")} = CAT")
+  expect remarks_with("looks like a count", outcome).is_empty()
 }

@@ -1,9 +1,6 @@
 import ./helpers { renumbered, reported }
-import ./layout { renumber }
 import ./mistake { Mistake }
-import ./puzzle { Puzzle }
-import ./report
-import ./writing
+import ./outcome { Outcome }
 
 const square = "CAT/O#O/WAY"
 
@@ -129,9 +126,9 @@ test "just a note's references are corrected and counted, on any line" (jottings
 
   corrected = jottings.count(jotting => jotting.before != jotting.after)
   broken = if lines.ends_with("EMU") { jottings.count(jotting => jotting == :displaced) } else { 0 }
-  remarks = reported(picture, noted)
-  expect remarks.contains("renumbered, {corrected} reference")
-  expect remarks.count("\{") == broken and remarks.count("refers to \{HEN}") == broken
+  report = reported(picture, noted)
+  expect report.contains("renumbered, {corrected} reference")
+  expect report.count("\{") == broken and report.count("refers to \{HEN}") == broken
 }
 
 // What may come between two jottings above the grid. No reference runs over a line's end.
@@ -164,15 +161,14 @@ test "above the grid, just the references are corrected, and every other byte st
     }
   }
 
-  puzzle = Puzzle.parse(before + grid + lists)
-  layout = renumber(puzzle)
-  text = writing.file_text(puzzle, layout)
+  outcome = Outcome(before + grid + lists)
+  text = outcome.file_text()
   expect text.starts_with(after + grid)
 
   corrected = parts.count(((_, jotting)) => jotting.before != jotting.after)
-  remarks = report.describe(puzzle, layout)
-  expect remarks.contains("renumbered, {corrected} reference")
-  expect remarks.lines()
+  report = outcome.report()
+  expect report.contains("renumbered, {corrected} reference")
+  expect report.lines()
       .filter(line => line.starts_with("line "))
       .filter(
         line => not line.contains("left in braces") and not line.contains("looks like a note")
@@ -180,6 +176,5 @@ test "above the grid, just the references are corrected, and every other byte st
       .map(line => copy line)
     == broken
 
-  updated = Puzzle.parse(text)
-  expect writing.file_text(updated, renumber(updated)) == text
+  expect Outcome(text).file_text() == text
 }

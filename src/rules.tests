@@ -1,16 +1,12 @@
 // Changes squares in generated puzzles, and has a separate reader check each new file.
 import ./copyist
-import ./layout
 import ./mistake { Mistake }
-import ./printing
-import ./puzzle { Puzzle }
-import ./report
-import ./setter { Citation, Draft, Habit, Setter, Shortcut }
+import ./outcome { Outcome }
+import ./setter { Citation, Habit, Intent, Setter, Shortcut }
 import ./solver {
   Light, Line, Page, can_spell, count_for, height, letters_in, lights_of, look_up, spelled,
   split_references, width,
 }
-import ./writing
 
 // With only two letters, words are often repeated and can often be split.
 table Cell | letter: Str {
@@ -40,17 +36,12 @@ fn grid_text_for(squares: Str) -> Text {
   "Grid:\n{rows.join("\n")}\n"
 }
 
-fn report_on(squares: Str, lists: Str) -> Text {
-  puzzle = Puzzle.parse(grid_text_for(squares) + lists)
-  report.describe(puzzle, layout.renumber(puzzle))
-}
+fn outcome_on(squares: Str, lists: Str) -> Outcome { Outcome(grid_text_for(squares) + lists) }
 
 // Returns the new lists.
 fn run_on(squares: Str, lists: Str) -> Text {
-  grid_text = grid_text_for(squares)
-  puzzle = Puzzle.parse(grid_text + lists)
-  text = writing.file_text(puzzle, layout.renumber(puzzle))
-  text.strip_prefix(grid_text) else panic("the grid has changed")
+  text = outcome_on(squares, lists).file_text()
+  text.strip_prefix(grid_text_for(squares)) else panic("the grid has changed")
 }
 
 // Every light has one line, in order, and belongs to one clue or blank, whose answer it spells.
@@ -108,41 +99,41 @@ fn expect_note_reference(reference: Str, answer: Str, page: Page, lights: [Light
   }
 }
 
-fn line_for(draft: Draft, page: Page) -> Line {
+fn line_for(intent: Intent, page: Page) -> Line {
   found = page.lines.filter(line => {
-    split_references(line.wording).0 == draft.wording
-      and line.note.map(note => split_references(note).0) == draft.note
+    split_references(line.wording).0 == intent.wording
+      and line.note.map(note => split_references(note).0) == intent.note
   })
 
-  [line] = found else panic("{found.size} lines for {draft}")
+  [line] = found else panic("{found.size} lines for {intent}")
   line
 }
 
-fn expect_clues_kept(page: Page, lights: [Light], drafts: [Draft]) {
-  written = drafts.filter(draft => draft.is_written())
+fn expect_clues_kept(page: Page, lights: [Light], intents: [Intent]) {
+  written = intents.filter(intent => intent.is_written())
   expect page.lines.count(line => line.is_written()) == written.size
-  for draft in written {
-    line = line_for(draft, page)
-    expect line.answer == draft.answer
+  for intent in written {
+    line = line_for(intent, page)
+    expect line.answer == intent.answer
     for at, reference in split_references(line.wording).1 {
-      expect_reference(reference, draft.targets[at], page, lights)
+      expect_reference(reference, intent.targets[at], page, lights)
     }
 
-    if (line.note, draft.note_target) is (some(note), some(target)) {
+    if (line.note, intent.note_target) is (some(note), some(target)) {
       expect_note_reference(split_references(note).1[0], target, page, lights)
     }
   }
 }
 
 // Runs the program, checks every rule, and returns the new lists.
-fn checked_run(squares: Str, lists: Str, drafts: [Draft]) -> Text {
+fn checked_run(squares: Str, lists: Str, intents: [Intent]) -> Text {
   new_lists = run_on(squares, lists)
   lights = lights_of(squares)
   page = solver.read_page(new_lists, lights)
   expect_lights_covered(page, lights)
   expect_pointers_lead_home(page)
   expect_shelf_needed(page)
-  expect_clues_kept(page, lights, drafts)
+  expect_clues_kept(page, lights, intents)
   expect run_on(squares, new_lists) == new_lists
   new_lists
 }
@@ -156,10 +147,10 @@ test "the rules hold through two changes of grid, and back again" (
   var cells = original, lists = author.lists()
   for change in changes {
     for (at, cell) in change { cells[at % 20] = cell }
-    lists = checked_run(squares_of(cells), lists, author.drafts())
+    lists = checked_run(squares_of(cells), lists, author.intents())
   }
 
-  _ = checked_run(squares_of(original), lists, author.drafts())
+  _ = checked_run(squares_of(original), lists, author.intents())
 }
 
 test "references above the grid keep their answers through two changes of grid, and back again" (
@@ -179,8 +170,7 @@ test "references above the grid keep their answers through two changes of grid, 
 
   var preamble = copy written, lists = author.lists()
   for squares in grids + [squares_of(original)] {
-    puzzle = Puzzle.parse(preamble + grid_text_for(squares) + lists)
-    text = writing.file_text(puzzle, layout.renumber(puzzle))
+    text = Outcome(preamble + grid_text_for(squares) + lists).file_text()
     (new_preamble, some(new_lists)) = text.cut_text(grid_text_for(squares)) else panic("no grid")
     expect new_lists == run_on(squares, lists)
 
@@ -199,15 +189,15 @@ test "with the same grid, nothing moves and no blank is added" (cells: Cells, ha
   squares = squares_of(cells)
   lights = lights_of(squares)
   author = Setter(lights, habits)
-  drafts = author.drafts()
-  page = solver.read_page(checked_run(squares, author.lists(), drafts), lights)
-  expect page.lines.size == drafts.size
-  for draft in drafts {
-    expect page.lines.any(line => line.run == draft.run and line.answer == draft.answer)
+  intents = author.intents()
+  page = solver.read_page(checked_run(squares, author.lists(), intents), lights)
+  expect page.lines.size == intents.size
+  for intent in intents {
+    expect page.lines.any(line => line.run == intent.run and line.answer == intent.answer)
   }
 
-  for draft in drafts.filter(draft => draft.is_written()) {
-    expect line_for(draft, page).run == draft.run
+  for intent in intents.filter(intent => intent.is_written()) {
+    expect line_for(intent, page).run == intent.run
   }
 }
 
@@ -216,10 +206,10 @@ test "with the same grid, the report has no moves, and each reference that's wid
   habits: Habits,
 ) {
   author = Setter(lights_of(squares_of(cells)), habits)
-  remarks = report_on(squares_of(cells), author.lists())
-  expect remarks.lines().any(line => line.starts_with("0 clues renumbered"))
-  expect not remarks.contains("spread")
-  expect remarks.count("now means all of it") == author.partial_references()
+  report = outcome_on(squares_of(cells), author.lists()).report()
+  expect report.lines().any(line => line.starts_with("0 clues renumbered"))
+  expect not report.contains("spread")
+  expect report.count("now means all of it") == author.partial_references()
 }
 
 test "putting the black squares back restores the file, if no answer has a rival" (
@@ -232,11 +222,11 @@ test "putting the black squares back restores the file, if no answer has a rival
     lights_of(distinct_squares(blacks)),
     habits.map(habit => Habit { ..habit, has_note: habit.has_note or not habit.has_wording }),
   )
-  tidy = checked_run(distinct_squares(blacks), author.lists(), author.drafts())
+  tidy = checked_run(distinct_squares(blacks), author.lists(), author.intents())
   var moved = blacks, lists = copy tidy
   for (which, to) in moves {
     moved[which % 5] = to
-    lists = checked_run(distinct_squares(moved), lists, author.drafts())
+    lists = checked_run(distinct_squares(moved), lists, author.intents())
   }
 
   expect run_on(distinct_squares(blacks), lists) == tidy
@@ -248,7 +238,7 @@ test "a number means the answer that had its light, and is refused unless there'
   shortcuts: [Shortcut; 8],
 ) {
   lights = lights_of(squares_of(cells))
-  (lists, drafts) = Setter(lights, habits).rough_lists(shortcuts)
+  (lists, intents) = Setter(lights, habits).rough_lists(shortcuts)
   has_way = each(true, false)
   template = each("?. \{N} = ZZZ", "?. = ZZZ // \{N}")
 
@@ -257,11 +247,11 @@ test "a number means the answer that had its light, and is refused unless there'
   for light in lights {
     name = if has_way { "{light.number} {light.way}" } else { "{light.number}" }
     with_reference = "{lists}Shelf:\n{template.replace("N", name)}\n"
-    meant = drafts.filter(draft => {
-      draft.run.any(own => if has_way { own == light } else { own.number == light.number })
+    meant = intents.filter(intent => {
+      intent.run.any(own => if has_way { own == light } else { own.number == light.number })
     })
 
-    if Set.of(meant.map(draft => letters_in(draft.answer))).keys() is [letters] {
+    if Set.of(meant.map(intent => letters_in(intent.answer))).keys() is [letters] {
       expect letters_in(split_references(run_on(all_black, with_reference)).1[0]) == letters
     } else {
       expect run_on(all_black, with_reference) fails Mistake {
@@ -287,12 +277,10 @@ test "a copy is what she'd make by hand from the updated file" (
 
   squares = squares_of(cells)
   updated = run_on(squares, author.lists())
-  puzzle = Puzzle.parse(grid_text_for(squares) + author.lists())
-  new_layout = layout.renumber(puzzle)
-  for_solver = printing.copy_text(puzzle, new_layout, :puzzle)
+  outcome = outcome_on(squares, author.lists())
+  for_solver = outcome.copy_text(:puzzle)
   expect for_solver == copyist.copy_out(squares, updated, is_solution: false)
-  expect printing.copy_text(puzzle, new_layout, :solution)
-    == copyist.copy_out(squares, updated, is_solution: true)
+  expect outcome.copy_text(:solution) == copyist.copy_out(squares, updated, is_solution: true)
 
   // Answers are made of A and B, every note has an X, and no wording has any of those.
   body = for_solver.trim_prefix("DRAFT\n").replace("\nAcross\n", "")
@@ -323,14 +311,13 @@ test "whatever becomes of an answer, no puzzle spells it out, or hides it and is
   var cells = original
   for (at, cell) in changes { cells[at % 20] = cell }
 
-  before =
-    Puzzle.parse(author.preamble(citations).0 + grid_text_for(squares_of(cells)) + author.lists())
-  updated = writing.file_text(before, layout.renumber(before))
+  before = Outcome(author.preamble(citations).0 + grid_text_for(squares_of(cells)) + author.lists())
+  updated = before.file_text()
 
   // She fills in the blanks, so that they aren't what makes it a draft.
-  after = Puzzle.parse(tidied(updated, tidying).replace(". (", ". Clue ("))
-  for puzzle in [before, after] {
-    sheet = printing.copy_text(puzzle, layout.renumber(puzzle), :puzzle)
+  after = Outcome(tidied(updated, tidying).replace(". (", ". Clue ("))
+  for outcome in [before, after] {
+    sheet = outcome.copy_text(:puzzle)
     body = sheet.trim_prefix("DRAFT\n").replace("\nAcross\n", "")
     expect not body.bytes.any(byte => byte is 'A' | 'B')
     if sheet.contains("[?]") { expect sheet.starts_with("DRAFT\n") }

@@ -32,7 +32,7 @@ pub data Habit {
 }
 
 // A clue or a blank, as she meant it.
-pub data Draft {
+pub data Intent {
   run: List<Light>,
   answer: Text,
   wording: Text,        // Each reference is left as a pair of empty braces.
@@ -41,7 +41,7 @@ pub data Draft {
   note_target: Text?,
 }
 
-pub fn Draft.is_written(self) -> Bool { not @wording.is_empty() or @note is not none }
+pub fn Intent.is_written(self) -> Bool { not @wording.is_empty() or @note is not none }
 
 pub type Setter { lights: List<Light>, habits: List<Habit>, runs: List<List<Light>> }
 
@@ -123,7 +123,7 @@ fn Setter.note_reference(self, citation: Citation) -> Text {
 }
 
 // Each wording and note is different, and has numbers and marks that mustn't be touched.
-fn Setter.draft(self, run: [Light]) -> Draft {
+fn Setter.intent(self, run: [Light]) -> Intent {
   habit = @habit(run[0])
   citations = @citations(run)
   title = "{run[0].number} {run[0].way}"
@@ -131,7 +131,7 @@ fn Setter.draft(self, run: [Light]) -> Draft {
 
   // A count before "=" is only allowed in a note if the line has its own.
   brackets = if habit.has_count { "(9)" } else { "(1984)" }
-  Draft {
+  Intent {
     run,
     answer: @answer(run),
     wording: if habit.has_wording {
@@ -145,7 +145,7 @@ fn Setter.draft(self, run: [Light]) -> Draft {
   }
 }
 
-pub fn Setter.drafts(self) -> List<Draft> { @runs.map(run => @draft(run)) }
+pub fn Setter.intents(self) -> List<Intent> { @runs.map(run => @intent(run)) }
 
 // Counts the references that name only a later light of their answer.
 pub fn Setter.partial_references(self) -> Int {
@@ -156,17 +156,17 @@ pub fn Setter.partial_references(self) -> Int {
 }
 
 fn Setter.line(self, run: [Light]) -> Text {
-  draft = @draft(run)
+  intent = @intent(run)
   references = @citations(run).map(citation => @reference(citation))
   var line = "{@label(run)}. "
-  for at, words in draft.wording.split_text("\{}").list() {
+  for at, words in intent.wording.split_text("\{}").list() {
     line.add(words)
     if references.get(at) is some(reference) { line.add("\{{reference}}") }
   }
 
   if @habit(run[0]).has_count { line.add(" (99)") }
-  line.add(" = {draft.answer}")
-  if draft.note is some(note) {
+  line.add(" = {intent.answer}")
+  if intent.note is some(note) {
     reference = @note_citation(run).map(citation => @note_reference(citation)) else ""
     line.add(" //" + note.replace("\{}", "\{{reference}}"))
   }
@@ -187,8 +187,8 @@ pub data Shortcut { mention: Mention, is_listed: Bool }
 
 // Writes an unfinished file, whose labels rely on its "See" lines. Returns it with the answers that
 // it has.
-pub fn Setter.rough_lists(self, shortcuts: [Shortcut]) -> (Text, List<Draft>) {
-  var lists = "", drafts = List<Draft>()
+pub fn Setter.rough_lists(self, shortcuts: [Shortcut]) -> (Text, List<Intent>) {
+  var lists = "", intents = List<Intent>()
   for run in @runs {
     chosen = run.map(light => shortcuts[@position(light) % shortcuts.size])
     if not chosen[0].is_listed { continue }
@@ -203,10 +203,10 @@ pub fn Setter.rough_lists(self, shortcuts: [Shortcut]) -> (Text, List<Draft>) {
     }
 
     lists.add("{run[0].way}:\n{label}. Clue = {@answer(run)}\n")
-    drafts.push(@draft(run))
+    intents.push(@intent(run))
   }
 
-  (lists, drafts)
+  (lists, intents)
 }
 
 pub fn Setter.lists(self) -> Text {

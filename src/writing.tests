@@ -1,5 +1,5 @@
 import ./helpers { renumbered }
-import ./layout { renumber }
+import ./outcome { Outcome }
 
 test "clues move to their new lists, in order, and new words get blanks" {
   expect renumbered("CAT/O#O/WAY", "1. Road (4) = WAY; 2. Bully = COW; Down:; 9. Pet (3) = CAT")
@@ -32,7 +32,7 @@ test "a displaced blank is only kept if it has a note" {
 }
 
 test "the preamble, the grid and the line endings are kept" {
-  puzzle = Puzzle.parse("\u{feff}Prize 12  \r\n\r\ngrid:\r\n c a t\r\n\r\n\r\n")
-  expect file_text(puzzle, renumber(puzzle))
+  outcome = Outcome("\u{feff}Prize 12  \r\n\r\ngrid:\r\n c a t\r\n\r\n\r\n")
+  expect outcome.file_text()
     == "\u{feff}Prize 12  \r\n\r\ngrid:\r\n c a t\r\n\r\nAcross:\r\n1. (3) = cat\r\n"
 }
