@@ -1,10 +1,14 @@
 // These tests run the real main on a simulated machine.
 import server/scenarios {
-  CommandResult, check_all_or_nothing, check_concurrent, read_file, run_command, write_file,
+  CommandResult, check_all_or_nothing, check_concurrent, read_file, read_file_bytes, run_command,
+  write_file,
+}
+import ./samples {
+  cat_and_dog, lone_cat, moved_pets, pets_after, pets_before, pets_grid, settled_pets, shelved_dog,
 }
 
-const stale = "Grid:\nCAT#DOG\n\nAcross:\n1. Hound (4) = DOG\n"
-const fresh = "Grid:\nCAT#DOG\n\nAcross:\n1. (3) = CAT\n2. Hound (3) = DOG\n"
+const stale = cat_and_dog + "1. Hound (4) = DOG\n"
+const fresh = cat_and_dog + "1. (3) = CAT\n2. Hound (3) = DOG\n"
 const stale_report = """
   2 across (DOG): count changed from (4) to (3)
   1 across (CAT): needs a clue
@@ -25,9 +29,19 @@ fn expect_updated(before: Str, after: Str) {
   }
 }
 
-fn expect_refused(contents: Str, message: Str) {
+// A dry run has to be refused in the same way, and the file has to be left alone.
+fn expect_refused(contents: [u8], message: Str, options: Str = "") {
   write_file("in", contents)
-  expect run_command("in") == CommandResult { exit_code: 1, stderr: "renumber: {message}\n" }
+  expect run_command("{options} {each("in", "-n in")}")
+    == CommandResult { exit_code: 1, stderr: "renumber: {message}\n" }
+  expect read_file_bytes("in") == contents
+}
+
+// The report has to be a dry run's, and the file has to be left alone.
+fn expect_printed(options: Str, contents: Str, stdout: Str) {
+  write_file("in", contents)
+  stderr = run_command("-n in").stderr
+  expect run_command("{options} {each("in", "-n in")}") == CommandResult { stdout, stderr }
   expect read_file("in") == contents
 }
 
@@ -46,31 +60,19 @@ test "a dry run prints the new file and leaves the old one" with scenarios {
 }
 
 test "a mistake in the file changes nothing" with scenarios {
-  with_tool(() => {
-    write_file("in", stale + "2. Pet (3)\n")
-    expect run_command("in") == CommandResult {
-      exit_code: 1,
-      stderr: "renumber: line 6: a clue ends with its answer, as in \"= RED SETTER\"\n",
-    }
-
-    expect read_file("in") == stale + "2. Pet (3)\n"
-  })
+  message = `line 6: a clue ends with its answer, as in "= RED SETTER"`
+  with_tool(() => expect_refused(stale + "2. Pet (3)\n", message))
 }
 
 test "a reference that can't be followed changes nothing, and she's told why" with scenarios {
-  with_tool(() => {
-    (reference, message) = each(
-      ("\{2}", "no clue is numbered \{2}, so write the answer between the braces"),
-      ("\{1}", "\{1} fits more than one clue, so add across or down, or write the answer"),
-      ("\{1 up}", "\{1 up} isn't a reference, such as \{5}, \{5 down} or \{ANSWER}"),
-      ("\{1", "a reference needs both of its braces, as in \{5}"),
-    )
-    contents = stale + "Down:\n1. Flees {reference} = CAT\n"
-    write_file("in", contents)
-    expect run_command(each("in", "-n in"))
-      == CommandResult { exit_code: 1, stderr: "renumber: line 7: {message}\n" }
-    expect read_file("in") == contents
-  })
+  (reference, message) = each(
+    ("\{2}", "no clue is numbered \{2}, so write the answer between the braces"),
+    ("\{1}", "\{1} fits more than one clue, so add across or down, or write the answer"),
+    ("\{1 up}", "\{1 up} isn't a reference, such as \{5}, \{5 down} or \{ANSWER}"),
+    ("\{1", "a reference needs both of its braces, as in \{5}"),
+  )
+  contents = stale + "Down:\n1. Flees {reference} = CAT\n"
+  with_tool(() => expect_refused(contents, "line 7: {message}"))
 }
 
 test "a wrong option changes nothing" with scenarios {
@@ -81,13 +83,8 @@ test "a wrong option changes nothing" with scenarios {
 }
 
 test "a file that isn't UTF-8 is refused" with scenarios {
-  with_tool(() => {
-    write_file("in", concat(["Grid:\nCAF", [0xc9], "\n"]))
-    expect run_command("in") == CommandResult {
-      exit_code: 1,
-      stderr: "renumber: line 2: this line can't be read, so save the file as UTF-8\n",
-    }
-  })
+  message = "line 2: this line can't be read, so save the file as UTF-8"
+  with_tool(() => expect_refused(concat(["Grid:\nCAF", [0xc9], "\n"]), message))
 }
 
 test "a missing file isn't created" with scenarios {
@@ -106,48 +103,12 @@ test "two runs at once act as if one ran after the other" with scenarios {
   with_tool(() => check_concurrent(each("in", "-n in"), each("in", "-n in")))
 }
 
-const pets_top = """
-  Pets, by Ada
-
-  Grid:
-  SETTER
-  A#O##E
-  CAT##D
-
-
-  """
-
-const pets_before = """
-  Across:
-  1. Pet chased by \{2} (4) = CAT
-  3. Little one, unlike \{1 down} (3) = TOT // too easy?
-
-  Down:
-  1. Big beast (8) = ELEPHANT
-  2. Embarrassed compiler's dog (9) = RED SETTER
-
-  """
-
-const pets_after = """
-  Across:
-  1. See 3
-  4. Pet chased by \{3, 1 across} (3) = CAT
-
-  Down:
-  1. (3) = SAC
-  2. Little one, unlike \{ELEPHANT} (3) = TOT // too easy?
-  3, 1 across. Embarrassed compiler's dog (3,6) = RED SETTER
-
-  Shelf:
-  ?. Big beast (8) = ELEPHANT
-
-  """
-
 test "the README's example" with scenarios {
+  start = "Pets, by Ada\n" + pets_grid
   with_tool(() => {
-    write_file("pets.txt", pets_top + pets_before)
+    write_file("pets.txt", start + pets_before)
     expect run_command("pets.txt").exit_code == 0
-    expect read_file("pets.txt") == pets_top + pets_after
+    expect read_file("pets.txt") == start + pets_after
   })
 }
 
@@ -159,7 +120,7 @@ fn updated(contents: [u8]) -> Text {
 }
 
 test "a damaged file is refused, or else settles after one run" (position: u16, new_byte: u8?) {
-  var input = (pets_top + each(pets_before, pets_after)).into_bytes()
+  var input = ("Pets, by Ada\n" + pets_grid + each(pets_before, pets_after)).into_bytes()
   index = Int(position) % input.size
   if new_byte is some(byte) { input[index] = byte } else { input.truncate(index) }
 
@@ -184,8 +145,6 @@ test "however its lines end, the top is kept and the file settles" (ends: [Endin
   once = updated(top + lists + ends[4].text.trim_suffix(each("", "\n")))
   expect once.starts_with(top) and updated(once) == once
 }
-
-const cat_and_dog = "Grid:\nCAT#DOG\n\nAcross:\n"
 
 test "a reference in a note follows its answer" with scenarios {
   with_tool(
@@ -276,24 +235,9 @@ test "two clues with a lone CR between them are refused" with scenarios {
   )
 }
 
-// The report has to be a dry run's, and the file has to be left alone.
-fn expect_printed(options: Str, contents: Str, stdout: Str) {
-  write_file("in", contents)
-  stderr = run_command("-n in").stderr
-  expect run_command("{options} {each("in", "-n in")}") == CommandResult { stdout, stderr }
-  expect read_file("in") == contents
-}
+const pets_preamble = "Pets, by Ada\n  // theme: RED SETTER\nOne answer is a kind of dog.\n"
 
-const finished_pets = """
-  Pets, by Ada
-    // theme: RED SETTER
-  One answer is a kind of dog.
-
-  Grid:
-  SETTER
-  A#O##E
-  CAT##D
-
+const finished_pets = pets_preamble + pets_grid + """
   Across:
   1. Pet chased by \{2} (4) = CAT //  \{s}CAT, pairs with \{3}; was \{1 down}
   3. Little one of 2 or so (3) = TOT //
@@ -381,23 +325,7 @@ test "the solution is printed with its notes" with scenarios {
 }
 
 test "a draft hides what's unfinished" with scenarios {
-  contents = """
-    // ask about TOT
-
-    Grid:
-    SETTER
-    A#O##E
-    CAT##D
-
-    Across:
-    1. Pet chased by \{2} (4) = CAT
-    3. Little one, unlike \{1 down} (3) = TOT // too easy?
-
-    Down:
-    1. Big beast (8) = ELEPHANT
-    2. Embarrassed compiler's dog (9) = RED SETTER
-
-    """
+  contents = "// ask about TOT\n" + pets_grid + pets_before
   expected = """
     DRAFT
 
@@ -470,7 +398,7 @@ test "both copies at once, or a draft of neither, is a wrong option" with scenar
     ("--draft", "--draft needs --puzzle or --solution"),
     ("--draft -n", "--draft needs --puzzle or --solution"),
   )
-  contents = each(stale, "Grid:\nCAT\n\nAcross:\n1. Pet (3) = CAT\n")
+  contents = each(stale, lone_cat)
   with_tool(() => {
     write_file("in", contents)
     expect run_command("{options} in")
@@ -480,38 +408,11 @@ test "both copies at once, or a draft of neither, is a wrong option" with scenar
 }
 
 test "a copy is refused for a mistake in the file, even as a draft" with scenarios {
-  with_tool(() => {
-    write_file("in", "Grid:\nCAT\n\nAcross:\n1. Pet of \{9} (3) = CAT\n")
-    stderr = "renumber: line 5: no clue is numbered \{9}, so write the answer between the braces\n"
-    expect run_command("{each("--puzzle", "--solution")} {each("in", "--draft in")}")
-      == CommandResult { exit_code: 1, stderr }
-  })
+  contents = "Grid:\nCAT\n\nAcross:\n1. Pet of \{9} (3) = CAT\n"
+  message = "line 5: no clue is numbered \{9}, so write the answer between the braces"
+  options = each("--puzzle", "--solution") + each("", " --draft")
+  with_tool(() => expect_refused(contents, message, options))
 }
-
-const moved_pets = """
-  Across:
-  1. Pet (3) = CAT
-  3. Little one (3) = TOT
-
-  Down:
-  2. Embarrassed compiler's dog (3,6) = RED SETTER
-  4. Pouch (3) = SAC
-
-  """
-
-const settled_pets = """
-  Across:
-  1. See 3
-  4. Pet (3) = CAT
-
-  Down:
-  1. Pouch (3) = SAC
-  2. Little one (3) = TOT
-  3, 1 across. Embarrassed compiler's dog (3,6) = RED SETTER
-
-  """
-
-const pets_grid = "\nGrid:\nSETTER\nA#O##E\nCAT##D\n\n"
 
 test "references above the grid follow their answers, and other numbers stay" with scenarios {
   before = "Pets No. 3, by Ada\nThe answers to \{1} and \{2d} are pets, and 2 others aren't.\n"
@@ -531,9 +432,6 @@ test "references above the grid follow answers that swap numbers" with scenarios
     )
   )
 }
-
-const lone_cat = "Grid:\nCAT\n\nAcross:\n1. Pet (3) = CAT\n"
-const shelved_dog = "\nShelf:\n?. Hound (3) = DOG\n"
 
 test "a reference above the grid is spelled out while its answer is away" with scenarios {
   with_tool(
