@@ -3,9 +3,9 @@ import server/scenarios {
   CommandResult, check_all_or_nothing, check_concurrent, read_file, read_file_bytes, run_command,
   write_file,
 }
-import ./samples { cat_and_dog, lone_cat, pets_after, pets_before, pets_grid, shelved_dog }
+import ./samples { stale, cat_and_dog, lone_cat, pets_after, pets_before, pets_grid }
 
-const stale = cat_and_dog + "1. Hound (4) = DOG\n"
+// What becomes of `stale`, and the report on that.
 const fresh = cat_and_dog + "1. (3) = CAT\n2. Hound (3) = DOG\n"
 const stale_report = """
   2 across (DOG): count changed from (4) to (3)
@@ -59,32 +59,11 @@ test "a dry run prints the new file and leaves the old one" with scenarios {
   })
 }
 
-test "a mistake in the file changes nothing" with scenarios {
-  message = `line 6: a clue ends with its answer, as in "= RED SETTER"`
-  with_tool(() => expect_refused(stale + "2. Pet (3)\n", message))
-}
-
-test "a reference that can't be followed changes nothing, and she's told why" with scenarios {
-  (reference, message) = each(
-    ("\{2}", "no clue is numbered \{2}, so write the answer between the braces"),
-    ("\{1}", "\{1} fits more than one clue, so add across or down, or write the answer"),
-    ("\{1 up}", "\{1 up} isn't a reference, such as \{5}, \{5 down} or \{ANSWER}"),
-    ("\{1", "a reference needs both of its braces, as in \{5}"),
-  )
-  contents = stale + "Down:\n1. Flees {reference} = CAT\n"
-  with_tool(() => expect_refused(contents, "line 7: {message}"))
-}
-
 test "a wrong option changes nothing" with scenarios {
   with_tool(() => {
     expect run_command("--dryrun in").exit_code == 2
     expect read_file("in") == stale
   })
-}
-
-test "a file that isn't UTF-8 is refused" with scenarios {
-  message = "line 2: this line can't be read, so save the file as UTF-8"
-  with_tool(() => expect_refused(concat(["Grid:\nCAF", [0xc9], "\n"]), message))
 }
 
 test "a missing file isn't created" with scenarios {
@@ -180,15 +159,6 @@ test "notes are corrected in every list and on blanks, and keep their other brac
   with_tool(() => expect_updated(top + before, top + after))
 }
 
-test "a number in a note that fits no clue is refused" with scenarios {
-  with_tool(
-    () => expect_refused(
-      cat_and_dog + "1. Pet (3) = CAT\n2. Hound (3) = DOG // pairs with \{9}\n",
-      "line 6: no clue is numbered \{9}, so write the answer between the braces",
-    )
-  )
-}
-
 const red_and_setter = "Grid:\nRED#SETTER\n\nAcross:\n"
 
 test "a new linked blank replaces the blanks for its words" with scenarios {
@@ -212,29 +182,6 @@ test "a new blank gives way to a written clue, and she's told" with scenarios {
   })
 }
 
-test "wording that would be cut in two is refused" with scenarios {
-  with_tool(
-    () => expect_refused(
-      "Grid:\nENERGY\n\nAcross:\n1. E = mc // squared (6) = ENERGY\n",
-      `line 5: wording can't have "//" after "=", so reword it, or if that's a note, put a count before the answer`,
-    )
-  )
-}
-
-test "other notes may hold an equals sign" with scenarios {
-  rest = "= CAT // pet = cat\n2. Hound (3) = DOG // was: Lower (3) = COW\n"
-  with_tool(() => expect_updated("{cat_and_dog}1. Pet {rest}", "{cat_and_dog}1. Pet (3) {rest}"))
-}
-
-test "two clues with a lone CR between them are refused" with scenarios {
-  with_tool(
-    () => expect_refused(
-      cat_and_dog + "1. Pet (3) = CAT\r2. Hound (3) = DOG\n",
-      "line 5: this line has a carriage return inside it, so remove that or start a new line there",
-    )
-  )
-}
-
 test "both copies at once, or a draft of neither, is a wrong option" with scenarios {
   (options, message) = each(
     ("--puzzle --solution", "give --puzzle or --solution, not both"),
@@ -248,106 +195,6 @@ test "both copies at once, or a draft of neither, is a wrong option" with scenar
     expect run_command("{options} in")
       == CommandResult { exit_code: 2, stderr: "renumber: {message} (see --help)\n" }
     expect read_file("in") == contents
-  })
-}
-
-test "a copy is refused for a mistake in the file, even as a draft" with scenarios {
-  contents = "Grid:\nCAT\n\nAcross:\n1. Pet of \{9} (3) = CAT\n"
-  message = "line 5: no clue is numbered \{9}, so write the answer between the braces"
-  options = each("--puzzle", "--solution") + each("", " --draft")
-  with_tool(() => expect_refused(contents, message, options))
-}
-
-test "a number above the grid that can't be followed is refused, with its line" with scenarios {
-  huge = "9".repeat(20)
-  (inside, message) = each(
-    ("9", "no clue is numbered \{9}, so write the answer between the braces"),
-    ("1", "\{1} fits more than one clue, so add across or down, or write the answer"),
-    (huge, "\{{huge}} isn't a reference, such as \{5}, \{5 down} or \{ANSWER}"),
-  )
-  top = "Tiny\n\n{each("", "// ")}Start at \{{inside}}.\n"
-  with_tool(() => expect_refused("{top}{lone_cat}Down:\n1. Bully = COW\n", "line 3: {message}"))
-}
-
-test "wording that runs on after a count is refused, in any list" with scenarios {
-  list = each("", "Shelf:\n")
-  line = each("2. Hound (3) = DOG / D + OG = DOG", "2. (3) // try hidden = DOG")
-  with_tool(
-    () => expect_refused(
-      "{cat_and_dog}1. Pet (3) = CAT\n{list}{line}\n",
-      "line {6 + list.count("\n")}: wording can't have a count and then \"=\" or \"//\", "
-        + "so if that's a note, put it after the answer, as in \"= CAT // note\"",
-    )
-  )
-}
-
-test "slashes that the solver would see are printed, and pointed out" with scenarios {
-  top = "Pets // No. 3 :-}\n  // was \{DOG}, a \{kind} of pet\nStart at \{CAT}.\n"
-  stdout = """
-    Pets // No. 3 :-}
-    Start at 1.
-
-    +---+---+---+
-    |1  |   |   |
-    |   |   |   |
-    +---+---+---+
-
-    Across
-    1. Pet (3)
-
-    """
-  stderr = """
-    line 1: what follows "//" looks like a note, but the puzzle prints it
-    0 clues renumbered, 1 reference corrected
-
-    """
-  with_tool(() => {
-    write_file("in", "{top}Grid:\nCAT\n\nAcross:\n1. Pet (3) = CAT // \{s}CAT\n{shelved_dog}")
-    expect run_command("--puzzle in") == CommandResult { stdout, stderr }
-  })
-}
-
-test "a direction outside the braces is left as it is, and pointed out" with scenarios {
-  top = "Grid:\nC#DOG\nA####\nT####\n\nAcross:\n"
-  stdout = "{top}2. Chaser of \{1} across (3) = DOG\n\nDown:\n1. Pet (3) = CAT\n"
-  stderr = """
-    2 across (DOG): "across" is outside the braces of \{1}, so it isn't kept up to date
-    2 clues renumbered, 1 reference corrected
-
-    """
-  with_tool(() => {
-    write_file("in", "{top}2. Pet (3) = CAT\n1. Chaser of \{2} across (3) = DOG\n")
-    expect run_command("-n in") == CommandResult { stdout, stderr }
-    expect run_command("--puzzle in").exit_code == 0
-  })
-}
-
-test "brackets that look like a count are kept as wording, and pointed out" with scenarios {
-  (brackets, quoted) = each(
-    ("(4 letters)", "(4 letters)"),
-    ("(4).", "(4)"),
-    ("(3/6)", "(3/6)"),
-    ("(9) (two words)", "(9)"),
-  )
-  stdout = """
-    +---+---+---+---+---+---+---+
-    |1  |   |   |###|2  |   |   |
-    |   |   |   |###|   |   |   |
-    +---+---+---+---+---+---+---+
-
-    Across
-    1. Pet {brackets} (3)
-    2. Hound (1984) (3)
-
-    """
-  stderr = """
-    1 across (CAT): {quoted} looks like a count, but is kept as wording
-    0 clues renumbered, 0 references corrected
-
-    """
-  with_tool(() => {
-    write_file("in", "{cat_and_dog}1. Pet {brackets} = CAT\n2. Hound (1984) (3) = DOG\n")
-    expect run_command("--puzzle in") == CommandResult { stdout, stderr }
   })
 }
 

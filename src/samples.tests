@@ -57,6 +57,9 @@ pub const settled_pets = """
 // The start of a file, whose clues are still to come.
 pub const cat_and_dog = "Grid:\nCAT#DOG\n\nAcross:\n"
 
+// A file with a wrong number, a wrong count and a clue missing.
+pub const stale = cat_and_dog + "1. Hound (4) = DOG\n"
+
 // A finished file, and a shelf that can follow it.
 pub const lone_cat = "Grid:\nCAT\n\nAcross:\n1. Pet (3) = CAT\n"
 pub const shelved_dog = "\nShelf:\n?. Hound (3) = DOG\n"
