@@ -74,12 +74,12 @@ test "whatever is accepted as a white square is one letter of its entry" {
 }
 
 test "a CR anywhere in a list is refused if it has text on both sides, and is otherwise harmless" {
-  top = "Grid:\nCAT\n{each("Across", "Down", "Shelf")}:\n"
+  start = "Grid:\nCAT\n{each("Across", "Down", "Shelf")}:\n"
   line = each(" 1, 2. Pet \{1 down} (3) = C AT // a b ", "?. = CAT", " 2. See 1 ", "Down:", "  ")
   for at in 0..=line.size {
-    text = "{top}{line[..at]}\r{line[at..]}\n"
+    text = "{start}{line[..at]}\r{line[at..]}\n"
     if line[..at].is_blank() or line[at..].is_blank() {
-      expect Puzzle.parse(text).clues == Puzzle.parse(top + line).clues
+      expect Puzzle.parse(text).clues == Puzzle.parse(start + line).clues
     } else {
       expect Puzzle.parse(text) fails Mistake { line: 4, .. }
     }
