@@ -31,6 +31,11 @@ pub fn expect_updated(before: Str, after: Str) {
   }
 }
 
+pub fn expect_dry_run(contents: Str, stdout: Str, stderr: Str) {
+  write_file("in", contents)
+  expect run_command("-n in") == CommandResult { stdout, stderr }
+}
+
 // A dry run has to be refused in the same way, and the file has to be left alone.
 pub fn expect_refused(contents: [u8], message: Str, options: Str = "") {
   write_file("in", contents)

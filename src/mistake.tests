@@ -1,7 +1,7 @@
 // Runs the command on files that it has to refuse.
 import server/scenarios
 import ./main { expect_refused, expect_updated, with_tool }
-import ./samples { cat_and_dog, lone_cat, stale }
+import ./samples { cat_and_dog, cat_square, lone_cat, stale }
 
 test "a mistake in the file changes nothing" with scenarios {
   message = `line 6: a clue ends with its answer, as in "= RED SETTER"`
@@ -11,6 +11,11 @@ test "a mistake in the file changes nothing" with scenarios {
 test "a file that isn't UTF-8 is refused" with scenarios {
   message = "line 2: this line can't be read, so save the file as UTF-8"
   with_tool(() => expect_refused(concat(["Grid:\nCAF", [0xc9], "\n"]), message))
+}
+
+test "a row that's too short is refused" with scenarios {
+  message = "line 3: this row is 2 wide, but the first is 3 wide"
+  with_tool(() => expect_refused("Grid:\nCAT\nO#\nWAY\n", message))
 }
 
 test "two clues with a lone CR between them are refused" with scenarios {
@@ -57,6 +62,20 @@ test "a reference that can't be followed changes nothing, and she's told why" wi
   )
   contents = stale + "Down:\n1. Flees {reference} = CAT\n"
   with_tool(() => expect_refused(contents, "line 7: {message}"))
+}
+
+test "a number that's in both lists is refused without its direction" with scenarios {
+  lists = """
+    1. Pet (3) = CAT
+    3. Road for \{1} (3) = WAY
+
+    Down:
+    1. Bully (3) = COW
+    2. Plaything (3) = TOY
+
+    """
+  message = "line 8: \{1} fits more than one clue, so add across or down, or write the answer"
+  with_tool(() => expect_refused(cat_square + lists, message))
 }
 
 test "a number in a note that fits no clue is refused" with scenarios {

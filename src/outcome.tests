@@ -1,4 +1,4 @@
-import server/scenarios
+// Tries odd and damaged files, which have to be refused or else settle after one run.
 import ./samples { pets_after, pets_before, pets_grid }
 
 // The report is made too, as in a real run, to show that odd input can't make it panic.

@@ -54,7 +54,8 @@ pub const settled_pets = """
 
   """
 
-// The start of a file, whose clues are still to come.
+// The starts of files, whose clues are still to come.
+pub const cat_square = "Grid:\nCAT\nO#O\nWAY\n\nAcross:\n"
 pub const cat_and_dog = "Grid:\nCAT#DOG\n\nAcross:\n"
 
 // A file with a wrong number, a wrong count and a clue missing.

@@ -44,6 +44,32 @@ test "a direction outside the braces is left as it is, and pointed out" with sce
   })
 }
 
+test "the solution points out a direction in a note above the grid" with scenarios {
+  lists = "Across:\n1. Turn (4) = spin // S + PIN\n2. Knock (3) = TAP\n"
+  stdout = """
+    // start at 2 down
+
+    +---+---+---+---+---+---+---+---+
+    |1  |   |   |###|2  |   |   |   |
+    | T | A | P |###| S | P | I | N\u{308} |
+    +---+---+---+---+---+---+---+---+
+
+    Across
+    1. TAP
+    2. spin: S + PIN
+
+    """
+  stderr = """
+    line 1: "down" is outside the braces of \{2}, so it isn't kept up to date
+    2 clues renumbered, 1 reference corrected
+
+    """
+  with_tool(() => {
+    write_file("in", "// start at \{1} down\nGrid:\nTAP#SPIN\u{308}\n\n{lists}")
+    expect run_command("--solution in") == CommandResult { stdout, stderr }
+  })
+}
+
 test "brackets that look like a count are kept as wording, and pointed out" with scenarios {
   (brackets, quoted) = each(
     ("(4 letters)", "(4 letters)"),

@@ -1,7 +1,7 @@
 // Runs the command on files whose lists need updating.
 import server/scenarios { CommandResult, read_file, run_command, write_file }
-import ./main { expect_printed, expect_updated, with_tool }
-import ./samples { cat_and_dog, pets_after, pets_before, pets_grid }
+import ./main { expect_dry_run, expect_printed, expect_updated, with_tool }
+import ./samples { cat_and_dog, cat_square, pets_after, pets_before, pets_grid }
 
 const red_and_setter = "Grid:\nRED#SETTER\n\nAcross:\n"
 
@@ -12,6 +12,120 @@ test "the README's example" with scenarios {
     expect run_command("pets.txt").exit_code == 0
     expect read_file("pets.txt") == start + pets_after
   })
+}
+
+test "a word that's cut in two is linked, and references gain its numbers" with scenarios {
+  start = "Grid:\nCAR#PET#DOG\n\nAcross:\n"
+  before = "1. Rug (6) = CARPET\n2. Hound on \{1} (3) = DOG\n"
+  after = "1, 2. Rug (6) = CARPET\n2. See 1\n3. Hound on \{1, 2} (3) = DOG\n"
+  report = """
+    1 across, 2 (CARPET): now spread over 2 entries
+    2 clues renumbered, 1 reference corrected
+
+    """
+  with_tool(() => expect_dry_run(start + before, start + after, report))
+}
+
+test "a linked answer takes other entries to make room for another" with scenarios {
+  start = "Grid:\nCARPET#BAG#CAR#PETBAG#RED\n\nAcross:\n"
+  before = "9. Luggage (6,3) = CARPET BAG\n8. Welcome (3,6) = RED CARPET\n"
+  after = """
+    1. See 5
+    2. (3) = BAG
+    3, 4. Luggage (6,3) = CARPET BAG
+    4. See 3
+    5, 1. Welcome (3,6) = RED CARPET
+
+    """
+  report = """
+    3 across, 4 (CARPET BAG): now spread over 2 entries
+    5 across, 1 (RED CARPET): now spread over 2 entries
+    2 across (BAG): needs a clue
+    2 clues renumbered, 0 references corrected
+
+    """
+  with_tool(() => expect_dry_run(start + before, start + after, report))
+}
+
+test "clues for a repeated word go in the file's order, and spare ones are shelved" with scenarios {
+  start = "Grid:\nCAT#CAT#DOG\n\nAcross:\n"
+  before = """
+    8. Pet (3) = CAT
+    9. Whip (3) = CAT
+    ?. Jazz fan (3) = CAT
+    4. Chaser of \{9} (3) = DOG
+    5. (3) = HEN
+    6. (3) = COW // bully?
+
+    """
+  after = """
+    1. Pet (3) = CAT
+    2. Whip (3) = CAT
+    3. Chaser of \{2} (3) = DOG
+
+    Shelf:
+    ?. Jazz fan (3) = CAT
+    ?. (3) = COW // bully?
+
+    """
+  report = "CAT: shelved\nCOW: shelved\n3 clues renumbered, 1 reference corrected\n"
+  with_tool(() => expect_dry_run(start + before, start + after, report))
+}
+
+test "counts are corrected however they were typed, and a year is kept" with scenarios {
+  start = "Grid:\nADULT#NOVEL#OCLOCK#YOYO#REDSETTER\n\nAcross:\n"
+  before = """
+    1. Film rating (18) = ADULT
+    2. Book (1984) = NOVEL
+    3. On the hour (1'5) = O'CLOCK
+    4. Toy (4, hyphenated) = YO-YO
+    5. Dog (9, two words) = RED SETTER
+
+    """
+  after = """
+    1. Film rating (5) = ADULT
+    2. Book (1984) (5) = NOVEL
+    3. On the hour (6) = O'CLOCK
+    4. Toy (2-2) = YO-YO
+    5. Dog (3,6) = RED SETTER
+
+    """
+  report = """
+    1 across (ADULT): count changed from (18) to (5)
+    3 across (O'CLOCK): count changed from (1'5) to (6)
+    4 across (YO-YO): count changed from (4, hyphenated) to (2-2)
+    5 across (RED SETTER): count changed from (9, two words) to (3,6)
+    0 clues renumbered, 0 references corrected
+
+    """
+  with_tool(() => expect_dry_run(start + before, start + after, report))
+}
+
+test "a reference to a See line's entry becomes the whole answer's" with scenarios {
+  before = """
+    7. Odd phrase (3,3) = WAY COW
+    8. Pet, unlike \{8 down} (3) = CAT
+
+    Down:
+    8. See 7
+    9. Plaything of \{8a} (3) = TOY
+
+    """
+  after = """
+    1. Pet, unlike \{3, 1 down} (3) = CAT
+    3, 1 down. Odd phrase (3,3) = WAY COW
+
+    Down:
+    1. See 3
+    2. Plaything of \{1 across} (3) = TOY
+
+    """
+  report = """
+    1 across (CAT): \{8 down} was part of WAY COW, and now means all of it
+    3 clues renumbered, 2 references corrected
+
+    """
+  with_tool(() => expect_dry_run(cat_square + before, cat_square + after, report))
 }
 
 test "a reference in a note follows its answer" with scenarios {
