@@ -1,5 +1,11 @@
 #!/bin/sh
-# Renumbers a grid of 201 by 201 squares, with thousands of clues that all have references.
+# Runs the built program, $PROGRAM, on large files. All but the last have a grid of 201 by 201
+# squares, and thousands of clues with references. In order, it checks:
+# - renumbering after a square turns black, a second run, and putting the square back
+# - a draft, the finished puzzle and the solution
+# - a preamble with a reference to every clue
+# - the remarks on a slip of each kind in every line
+# - the time that one very long clue takes
 set -eu
 
 # Prints a lattice of random letters. With 1, it has an extra black square near the top.
