@@ -29,10 +29,23 @@ pub fn is_apostrophe(c: Char) -> Bool { c is '\'' | '‘' | '’' | '\u{2bb}' | 
 pub fn is_letter(c: Char) -> Bool { unicode.is_letter(c) and not is_apostrophe(c) }
 
 // NFC leaves an accent after its letter if Unicode has no one character for the two, as in Spin̈al.
-pub fn is_latin_accent(mark: Char, letter: Char) -> Bool {
+fn is_latin_accent(mark: Char, letter: Char) -> Bool {
   unicode.category(mark) == :nonspacing_mark
     and unicode.script(mark) == :inherited
     and unicode.script(letter) == :latin
+}
+
+// Finds the accents in text that's in NFC. An answer and a row of the grid are both read with this,
+// since they have to agree on what belongs to a letter.
+pub type AccentFinder { previous: Char }
+
+pub fn AccentFinder.new() -> AccentFinder { AccentFinder { previous: ' ' } }
+
+// Takes each character in turn, and says whether it's an accent on the last one that wasn't.
+pub fn AccentFinder.next_is_accent(edit self, c: Char) -> Bool {
+  if is_latin_accent(c, @previous) { return true }
+  @previous = c
+  false
 }
 
 // NFD splits off every accent but a stroke.
@@ -59,12 +72,11 @@ fn grid_letter(letter: Char) -> Char {
 
 // Returns none if the text has no letters, or has something that can't go in a grid.
 pub fn Answer.parse(spelling: Str) -> Answer? {
-  var letters = List<Char>(), words = List<Word>(), gap: Gap? = :start, previous = ' '
+  var letters = List<Char>(), words = List<Word>(), gap: Gap? = :start, accents = AccentFinder()
   for c in unicode.nfc(spelling).chars {
     invariant (gap == :start) == words.is_empty()
 
-    if is_latin_accent(c, previous) { continue }
-    previous = c
+    if accents.next_is_accent(c) { continue }
     if is_letter(c) {
       letters.push(grid_letter(c))
       if gap.take() is some(before) {

@@ -35,15 +35,14 @@ fn section_opened_by(line: Str) -> Section? {
 }
 
 fn parse_row(line: Str, rows_above: [List<Square>]) -> List<Square> {
-  var row = List<Square>(), previous = ' '
+  var row = List<Square>(), accents = answer.AccentFinder()
   for c in unicode.nfc(line).chars {
-    if answer.is_latin_accent(c, previous) {
+    if accents.next_is_accent(c) {
       edit letter = row[row.size - 1] else panic("a Latin letter has a white square")
       letter.push_char(c)
       continue
     }
 
-    previous = c
     if c == '#' {
       row.push(none)
     } else if answer.is_letter(c) {
