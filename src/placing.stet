@@ -173,6 +173,9 @@ fn Search.evict_from(edit self, entry: Size) -> (Size, Run)? {
 // Seats a clue and goes on to those that are evicted, or else leaves everything as it was.
 fn Search.settle(edit self, clue: Size, run: Run) -> Bool {
   proved require clue < @clues.size and @grid.spelled(run) == @clues[clue].answer.letters
+
+  // This repeats that on purpose. A `proved require` never runs, and `stet build` and `stet test`
+  // prove nothing, so there it's only this that keeps a slip in the search from the setter's file.
   require run.flat_map(entry => @grid.entries[entry].word.letters) == @clues[clue].answer.letters
 
   claim @grid == old @grid and @clues == old @clues

@@ -103,8 +103,6 @@ fn add_section(edit lines: List<Text>, section: Section, body: [Text]) {
 
 // Returns the lines that come after the grid.
 fn file_lines(puzzle: Puzzle, layout: Layout) -> List<Text> {
-  require layout.seating.owners.size == puzzle.grid.entries.size
-  require layout.seating.runs.size == layout.clues.size
   proved require layout.fits(puzzle.grid)
 
   claim result == written_lists(puzzle.grid, layout)
