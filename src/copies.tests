@@ -1,7 +1,7 @@
 // Runs the command with --puzzle and --solution.
 import server/scenarios { CommandResult, read_file, run_command, write_file }
 import ./main { expect_printed, not_ready, with_tool }
-import ./samples { pets_before, pets_grid }
+import ./samples { pets_before, pets_draft, pets_grid }
 
 const pets_preamble = "Pets, by Ada\n  // theme: RED SETTER\nOne answer is a kind of dog.\n"
 
@@ -114,31 +114,7 @@ test "a copy of a file from Windows has plain lines" with scenarios {
 
 test "a draft hides what's unfinished" with scenarios {
   contents = "// ask about TOT\n" + pets_grid + pets_before
-  expected = """
-    DRAFT
-
-    +---+---+---+---+---+---+
-    |1  |   |2  |   |   |3  |
-    |   |   |   |   |   |   |
-    +---+---+---+---+---+---+
-    |   |###|   |###|###|   |
-    |   |###|   |###|###|   |
-    +---+---+---+---+---+---+
-    |4  |   |   |###|###|   |
-    |   |   |   |###|###|   |
-    +---+---+---+---+---+---+
-
-    Across
-    1. See 3
-    4. Pet chased by 3, 1 across (3)
-
-    Down
-    1. [no clue] (3)
-    2. Little one, unlike [?] (3)
-    3, 1 across. Embarrassed compiler's dog (3,6)
-
-    """
-  with_tool(() => expect_printed("--puzzle --draft", contents, expected))
+  with_tool(() => expect_printed("--puzzle --draft", contents, "DRAFT\n\n" + pets_draft))
 }
 
 test "an unfinished puzzle isn't printed by accident" with scenarios {

@@ -30,6 +30,30 @@ pub const pets_after = """
 
   """
 
+// The grid and the lists that the example's draft puzzle has.
+pub const pets_draft = """
+  +---+---+---+---+---+---+
+  |1  |   |2  |   |   |3  |
+  |   |   |   |   |   |   |
+  +---+---+---+---+---+---+
+  |   |###|   |###|###|   |
+  |   |###|   |###|###|   |
+  +---+---+---+---+---+---+
+  |4  |   |   |###|###|   |
+  |   |   |   |###|###|   |
+  +---+---+---+---+---+---+
+
+  Across
+  1. See 3
+  4. Pet chased by 3, 1 across (3)
+
+  Down
+  1. [no clue] (3)
+  2. Little one, unlike [?] (3)
+  3, 1 across. Embarrassed compiler's dog (3,6)
+
+  """
+
 // Lists for the same grid with a clue for every entry, before and after an update.
 pub const moved_pets = """
   Across:

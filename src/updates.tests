@@ -1,16 +1,27 @@
 // Runs the command on files whose lists need updating.
 import server/scenarios { CommandResult, read_file, run_command, write_file }
 import ./main { expect_dry_run, expect_printed, expect_updated, with_tool }
-import ./samples { cat_and_dog, cat_square, pets_after, pets_before, pets_grid }
+import ./samples { cat_and_dog, cat_square, pets_after, pets_before, pets_draft, pets_grid }
 
 const red_and_setter = "Grid:\nRED#SETTER\n\nAcross:\n"
 
 test "the README's example" with scenarios {
   start = "Pets, by Ada\n" + pets_grid
+  stderr = """
+    4 across (CAT): count changed from (4) to (3)
+    2 down (TOT): refers to \{ELEPHANT}, which isn't an answer in the grid
+    ELEPHANT: shelved
+    3 down, 1 across (RED SETTER): now spread over 2 entries
+    3 down, 1 across (RED SETTER): count changed from (9) to (3,6)
+    1 down (SAC): needs a clue
+    3 clues renumbered, 2 references corrected
+
+    """
   with_tool(() => {
     write_file("pets.txt", start + pets_before)
-    expect run_command("pets.txt").exit_code == 0
+    expect run_command("pets.txt") == CommandResult { stderr }
     expect read_file("pets.txt") == start + pets_after
+    expect_printed("--puzzle --draft", start + pets_after, "DRAFT\n\nPets, by Ada\n\n" + pets_draft)
   })
 }
 
