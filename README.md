@@ -207,6 +207,17 @@ at most spaces between, since that's a mistyped note. So `1. Pet (3) = CAT / C +
 before it, as in `1. Pet = CAT / C + AT = CAT`, or with one slash before the answer, as in
 `1. Pet (3) / hidden = CAT`.
 
+## Known limits
+- The search for an answer can give up on a huge or very repetitive grid, and its clue is then
+  shelved. A second run can bring that clue back, and so change the file again.
+- When clues move to make room for another, one can be moved or split needlessly.
+- A line above the grid can't be just `Across:`, `Down:` or `Shelf:`. The file is refused.
+- A linked blank that you number by hand, such as `2, 1. = RED SETTER`, can lose to a plain blank
+  for one of its entries, and the report doesn't say so. Write `?.` for its number instead.
+- Only LF ends a line, so a clue that follows a vertical tab can become part of the note before it.
+- Wordplay such as `S{CAT}TER` in a note becomes a number, as in `S{2}TER`, while CAT is listed.
+- In a copy, `{1}, {2}` is printed as `1, 2`, just as one linked answer would be.
+
 ## What's proved, and what's tested
 What's proved holds for every input, while what's tested has only been tried on many of them.
 `stet prove` checks the proofs, and `stet test --scripts` runs the tests.
