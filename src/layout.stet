@@ -75,6 +75,7 @@ pub fn renumber(puzzle: Puzzle) -> Layout {
   placed = placing.place(grid, puzzle.clues)
   var seating = copy placed.seating, clues = copy puzzle.clues
   for entry in 0..grid.entries.size {
+    // A new blank's answer is its entry's word, so adding one keeps this true.
     invariant spells_answers(seating, grid, clues)
 
     if seating.owners[entry] is none {
